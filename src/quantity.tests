@@ -1,0 +1,55 @@
+fn of(number: Str, unit: Unit) -> Quantity {
+  Quantity.read(number, unit) else panic("the test's number is valid")
+}
+
+fn converted(number: Str, from: Unit, to: Unit) -> Text {
+  to.format(of(number, from).ticks.to_integer())
+}
+
+test "units have their legal sizes, exactly" {
+  expect of("1", :m) == of("1000", :mm)
+  expect of("1", :m) == of("100", :cm)
+  expect of("1", :inch) == of("25.4", :mm)
+  expect of("1", :ft) == of("12", :inch)
+  expect of("1", :yd) == of("3", :ft)
+}
+
+test "each unit of area or volume is the square or cube of its length" {
+  side = each(Unit.mm, :cm, :m, :inch, :ft, :yd)
+  square = Unit.from_symbol("{side.symbol()}2") else panic("it has a square")
+  cube = Unit.from_symbol("{side.symbol()}³") else panic("it has a cube")
+  expect of("1.5", side).times(of("3", side)) == of("4.5", square)
+  expect of("4.5", square).times(of("2", side)) == of("9", cube)
+  expect of("1", cube).times(of("1", side)) is none
+}
+
+test "the last decimal place is kept, in every unit" {
+  unit = each(Unit.all)
+  if unit.kind is :count { return }
+  smallest = of("0.000000000000000001", unit)
+  expect smallest.times(of("1000000000000000000", :nr)) == of("1", unit)
+}
+
+test "only plain decimal numbers are read" {
+  number = each("", ".", "5.", "-1", "+1", "1.2.3", "1,200", "1e3", "0.1234567890123456789")
+  expect Quantity.read(number, :m) is none
+}
+
+expect Quantity.read("1.5", :nr) is none
+expect of(".5", :m) == of("0.50", :m)
+
+test converted {
+  "0", :m, :m                        => "0.00"
+  "1.005", :m, :m                    => "1.01"
+  "1.004999999999999999", :m, :m     => "1.00"
+  "9.995", :m, :m                    => "10.00"
+  "100", :ft2, :m2                   => "9.29"
+  "1", :m3, :yd3                     => "1.308"
+  "12", :nr, :nr                     => "12"
+  "123456789012345678901234", :m, :m => "123456789012345678901234.00"
+}
+
+test "a negative amount rounds like a positive one, and zero has no sign" {
+  expect Unit.m.format(of("0.005", :m).ticks.to_integer().neg()) == "-0.01"
+  expect Unit.m.format(of("0.004", :m).ticks.to_integer().neg()) == "0.00"
+}
