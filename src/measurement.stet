@@ -1,0 +1,95 @@
+// Reads the figures on a line, such as "20 x 200 mm x 1 ft 6 in".
+import big { Nat }
+import unicode
+import ./quantity { Quantity, Unit }
+
+// Counts are kept apart from dimensions, so that `size` is always the size of a single thing.
+pub data Measurement { times: Nat, size: Quantity }
+
+pub type Mistake =
+  | missing_number
+  | bad_number(Text)
+  | fractional_count(Text)
+  | unknown_unit(Text)
+  | missing_times_sign(Text)
+  | too_many_dimensions
+
+pub fn Mistake.message(self) -> Text {
+  match self {
+    :missing_number => "a number is missing"
+    :bad_number(text) =>
+      "can't read a number in '{text}'; write it like 1200 or 2.75, with no sign or commas and "
+        + "at most {quantity.max_places} decimal places"
+    :fractional_count(text) => "'{text}' needs a unit, or else to be a whole number"
+    :unknown_unit(text) =>
+      "'{text}' isn't a unit; use mm, cm, m, in, ft or yd, alone or with 2 or 3 after it, or nr"
+    :missing_times_sign(text) => "'{text}' needs an x between its figures"
+    :too_many_dimensions => "these dimensions multiply to more than a volume"
+  }
+}
+
+const number_chars = ascii_set("0123456789.,")
+
+// No unit has an x in its name, so the factors need no spaces between them.
+const times_signs = ascii_set("xX*")
+
+pub fn parse(text: Str) -> Measurement {
+  var measurement = Measurement { times: Nat.from_u64(1), size: Quantity.one() }
+  plain = text.replace("×", "x")
+  for factor in plain.split_in(times_signs) {
+    measurement.multiply(parse_factor(unicode.trim(factor)))
+  }
+
+  measurement
+}
+
+fn Measurement.multiply(edit self, factor: Quantity) {
+  // A count never makes the thing itself any larger.
+  claim if factor.kind is :count {
+    succeeds
+      and @size == old @size
+      and @times.value() == (old @times).value() * factor.ticks.value()
+  }
+
+  if factor.kind is :count {
+    @times = @times.mul(factor.ticks)
+  } else {
+    @size = @size.times(factor) else fail Mistake.too_many_dimensions
+  }
+}
+
+// Feet and inches are the only figures that may stand side by side. With any others, as in
+// "4 m 3 m", an x was probably left out.
+fn parse_factor(text: Str) -> Quantity {
+  (first, unit, rest) = parse_figure(text)
+  if rest.is_empty() { return first }
+
+  (second, second_unit, extra) = parse_figure(rest)
+  if unit is not :ft or second_unit is not :inch or not extra.is_empty() {
+    fail Mistake.missing_times_sign(text)
+  }
+
+  Quantity { kind: :length, ticks: first.ticks.add(second.ticks) }
+}
+
+// Reads a number and its unit, and returns what's left. A number with no unit is a count.
+fn parse_figure(text: Str) -> (Quantity, Unit, Str) {
+  if text.is_empty() { fail Mistake.missing_number }
+  number = text[..text.skip(0, number_chars)]
+  if number.is_empty() { fail Mistake.bad_number(text) }
+
+  after_number = unicode.trim(text[number.size..])
+  symbol = unicode.words(after_number).first() else ""
+  unit: Unit = if symbol.is_empty() {
+    :nr
+  } else {
+    Unit.from_symbol(symbol) else fail Mistake.unknown_unit(symbol)
+  }
+
+  figure = Quantity.read(number, unit) else {
+    is_fraction = Quantity.read(number, :m) is not none
+    fail if is_fraction { Mistake.fractional_count(number) } else { Mistake.bad_number(text) }
+  }
+
+  (figure, unit, unicode.trim(after_number[symbol.size..]))
+}
