@@ -1,0 +1,103 @@
+// Reads a takeoff sheet. Each line begins with a keyword, so no name can be mistaken for one.
+//
+//     trade Plastering
+//     item Wall plaster: m2
+//     add Wall plaster: 4.2 m x 2.7 m  // a comment
+import big { Nat }
+import unicode
+import ./measurement { Measurement }
+import ./quantity { Quantity, Unit }
+
+// A line of a sheet, counted from 1.
+pub data Place { sheet: Text, line: Int }
+
+pub fn Place.text(self) -> Text { "{@sheet}:{@line}" }
+
+// What stops the bill.
+pub data Problem { place: Place, message: Text }
+
+// Two names are the same if their keys are, which leave out differences in case and spacing.
+pub data Name { text: Text, key: Text }
+
+pub data Item { place: Place, name: Name, unit: Unit }
+pub data Trade { name: Name, items: List<Item> = [] }
+
+// `size` is that of a single thing, and `times` is how many of them the row itself counts.
+pub data Row { place: Place, item: Name, times: Nat, size: Quantity }
+
+pub data Sheet { trades: List<Trade> = [], rows: List<Row> = [] }
+
+// A line that isn't blank, without its comment.
+data Line { place: Place, keyword: Text, rest: Text }
+
+pub fn parse(sheet_name: Str, contents: [u8]) -> Sheet {
+  var sheet = Sheet {}
+  for line in split_lines(sheet_name, contents) {
+    match line.keyword {
+      "trade" => sheet.trades.push(Trade { name: line.name(line.rest) })
+      "item" => {
+        edit trade = sheet.trades.last() else fail line.problem("an item needs a trade above it")
+        trade.items.push(line.item())
+      }
+      "add" => sheet.rows.push(line.row())
+      else => fail line.problem("a line begins with trade, item or add, not '{line.keyword}'")
+    }
+  }
+
+  sheet
+}
+
+fn split_lines(sheet_name: Str, contents: [u8]) -> List<Line> {
+  var lines = List<Line>(), number = 0
+  for bytes in (contents.strip_prefix("\u{feff}") else contents).split('\n') {
+    number += 1
+    place = Place { sheet: sheet_name, line: number }
+    text = bytes.utf8() else fail Problem { place, message: "this line isn't UTF-8 text" }
+
+    // An editor may show these as line breaks, and a comment would then hide the rows after it.
+    if unicode.trim(text).chars.any(c => c is '\r' | '\u{85}' | '\u{2028}' | '\u{2029}') {
+      fail Problem { place, message: "lines have to end with LF or CR LF" }
+    }
+
+    words = unicode.words(text.cut_text("//").0)
+    [keyword, ..] = words else continue
+    lines.push(Line { place, keyword: keyword.lower_ascii(), rest: words[1..].join(" ") })
+  }
+
+  lines
+}
+
+fn Line.problem(self, message: Str) -> Problem { Problem { place: @place, message } }
+
+fn Line.name(self, written: Str) -> Name {
+  text = written.trim()
+  if text.is_empty() { fail @problem("a name is missing after '{@keyword}'") }
+
+  Name { text, key: unicode.name_key(text) }
+}
+
+// Splits at the last colon, since a name such as "Concrete 1:2:4" has its own.
+fn Line.name_and_value(self, example: Str) -> (Name, Str) {
+  (name, some(value)) = @rest.cut_last(':')
+    else fail @problem("a colon is missing, as in '{@keyword} Wall plaster: {example}'")
+
+  (@name(name), value.trim())
+}
+
+fn Line.measurement(self, text: Str) -> Measurement {
+  measurement.parse(text) catch mistake { fail @problem(mistake.message()) }
+}
+
+fn Line.item(self) -> Item {
+  (name, symbol) = @name_and_value("m2")
+  unit =
+    Unit.from_symbol(symbol) else fail @problem(measurement.Mistake.unknown_unit(symbol).message())
+
+  Item { place: @place, name, unit }
+}
+
+fn Line.row(self) -> Row {
+  (item, figures) = @name_and_value("4.2 m x 2.7 m")
+  Measurement { times, size } = @measurement(figures)
+  Row { place: @place, item, times, size }
+}

@@ -1,0 +1,44 @@
+fn refusal(contents: [u8]) -> Text {
+  _ = parse("s", contents) catch problem { return "{problem.place.text()}: {problem.message}" }
+  "accepted"
+}
+
+test "a sheet has trades with their items, and rows" {
+  sheet = parse(
+    "s",
+    """
+      // Ground floor
+      trade Concrete
+        item Mix 1:2:4: m3
+
+      ADD  mix   1:2:4 : 2 x 3 m x 1 m x 500 mm  // pads
+      """,
+  )
+  expect sheet.trades.map(trade => trade.name.text) == ["Concrete"]
+  item = sheet.trades[0].items[0]
+  expect item.name.text == "Mix 1:2:4" and item.unit == :m3
+
+  expect sheet.rows.size == 1
+  row = sheet.rows[0]
+  expect row.place == Place { sheet: "s", line: 5 }
+  expect row.item.key == item.name.key
+  expect row.times == Nat.from_u64(2) and row.size == Quantity.read("1.5", :m3)
+}
+
+test "a sheet that was saved on Windows reads the same" {
+  expect parse("s", "\u{feff}trade A\r\n\r\nitem B: m\r\n") == parse("s", "trade A\n\nitem B: m")
+}
+
+test refusal {
+  ""                          => "accepted"
+  "\nWalls: 4 m"              => "s:2: a line begins with trade, item or add, not 'walls:'"
+  "trade"                     => "s:1: a name is missing after 'trade'"
+  "item Walls: m2"            => "s:1: an item needs a trade above it"
+  "trade A\nitem Walls m2"    => "s:2: a colon is missing, as in 'item Wall plaster: m2'"
+  "add : 4 m"                 => "s:1: a name is missing after 'add'"
+  "add Walls:"                => "s:1: a number is missing"
+  "// hall\radd Walls: 4 m\r" => "s:1: lines have to end with LF or CR LF"
+}
+
+expect refusal("trade A\nitem Walls: sqm").starts_with("s:2: 'sqm' isn't a unit")
+expect refusal(['\n', 0xb2]) == "s:2: this line isn't UTF-8 text"
