@@ -1,0 +1,17 @@
+import ./sheet { Place }
+
+fn catalog_of(text: Str) -> Catalog { Catalog.of(sheet.parse("s", text).trades) }
+
+test "a declaration may be repeated, and its first spelling is kept" {
+  catalog = catalog_of("trade Paint\nitem Walls: m2\ntrade PAINT\nitem walls: m²\nitem Doors: nr")
+  expect catalog.trade_names.values() == ["Paint"]
+  expect catalog.items.values().map(listing => listing.item.name.text) == ["Walls", "Doors"]
+}
+
+test "an item has one trade and one unit" {
+  again = each("trade Plaster\nitem Walls: m2", "\nitem Walls: m3", "\nitem Walls: ft2")
+  expect catalog_of("trade Paint\nitem Walls: m2\n{again}") fails Problem {
+    place: Place { sheet: "s", line: 4 },
+    message: "'Walls' has another trade or unit at s:2",
+  }
+}
