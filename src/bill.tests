@@ -12,7 +12,7 @@ const declarations = """
 fn billed(rows: Str) -> Text {
   {
     catalog = Catalog.of(sheet.parse("rules", declarations).trades)
-    totals = total(sheet.parse("s", rows).rows, catalog)
+    totals = total(sheet.parse("s", rows).entries, catalog)
     totals.map((key, sum) => "{key} {catalog.items[key].item.unit.format(sum)}").join(", ")
   } catch problem {
     "{problem.place.text()}: {problem.message}"
@@ -39,3 +39,30 @@ test "an item takes its own kind of measure, and no other" {
 }
 
 expect billed("add Wal: 1 m2") == "s:1: no item line declares 'Wal'"
+
+test "four walls in each of six rooms on three floors" {
+  expect billed("""
+    repeat Floors: 3
+      add Pads: 1
+      repeat Rooms: 6
+        add Wall: 4 x 1 m2
+      end
+      add Pads: 10
+      repeat Cupboards: 2 x 5
+        add Slab: 1 m3
+      end
+    end
+    add Pads: 100
+    """)
+    == "pads 133, wall 72.00, slab 30.000"
+}
+
+test "a group that's repeated no times adds nothing, but its rows are still checked" {
+  expect billed("repeat A: 0\nadd Pads: 1\nend") == "pads 0"
+  expect billed("repeat A: 0\nadd Pads: 1 m\nend").starts_with("s:2: this row is a length")
+}
+
+test "multipliers can't overflow" {
+  expect billed("repeat A: 1000\n".repeat(100) + "add Pads: 1\n" + "end\n".repeat(100))
+    == "pads 1" + "000".repeat(100)
+}

@@ -20,7 +20,7 @@ fn read_sheet(file: cli.File?) -> Sheet {
 fn run(options: Options) -> Text {
   takeoff = read_sheet(options.file)
   catalog = Catalog.of(takeoff.trades)
-  report.bill_table(bill.total(takeoff.rows, catalog), catalog)
+  report.bill_table(bill.total(takeoff.entries, catalog), catalog)
 }
 
 // Prints one line on standard error, with any control characters escaped, and returns the code.

@@ -2,7 +2,9 @@
 //
 //     trade Plastering
 //     item Wall plaster: m2
-//     add Wall plaster: 4.2 m x 2.7 m  // a comment
+//     repeat Floors: 3
+//       add Wall plaster: 4.2 m x 2.7 m  // a comment
+//     end
 import big { Nat }
 import unicode
 import ./measurement { Measurement }
@@ -25,26 +27,62 @@ pub data Trade { name: Name, items: List<Item> = [] }
 // `size` is that of a single thing, and `times` is how many of them the row itself counts.
 pub data Row { place: Place, item: Name, times: Nat, size: Quantity }
 
-pub data Sheet { trades: List<Trade> = [], rows: List<Row> = [] }
+// `place` is the line that opens the group.
+pub data Group { place: Place, times: Nat, entries: List<Entry> = [] }
+pub type Entry = row(Row) | group(Group)
+
+pub data Sheet { trades: List<Trade> = [], entries: List<Entry> = [] }
+
+// Groups are totalled by recursion, so a sheet mustn't be able to use up the stack.
+const max_nesting = 100
 
 // A line that isn't blank, without its comment.
 data Line { place: Place, keyword: Text, rest: Text }
 
+// `open_groups` are those that haven't had their `end` yet, with the innermost last.
+type Parser { sheet: Sheet = Sheet {}, open_groups: List<Group> = [] }
+
 pub fn parse(sheet_name: Str, contents: [u8]) -> Sheet {
-  var sheet = Sheet {}
-  for line in split_lines(sheet_name, contents) {
-    match line.keyword {
-      "trade" => sheet.trades.push(Trade { name: line.name(line.rest) })
-      "item" => {
-        edit trade = sheet.trades.last() else fail line.problem("an item needs a trade above it")
-        trade.items.push(line.item())
-      }
-      "add" => sheet.rows.push(line.row())
-      else => fail line.problem("a line begins with trade, item or add, not '{line.keyword}'")
-    }
+  var parser = Parser {}
+  for line in split_lines(sheet_name, contents) { parser.read_line(line) }
+  if parser.open_groups.last() is some(group) {
+    fail Problem { place: group.place, message: "this repeat has no end" }
   }
 
-  sheet
+  parser.sheet
+}
+
+fn Parser.read_line(edit self, line: Line) {
+  match line.keyword {
+    "trade" => @sheet.trades.push(Trade { name: line.name(line.rest) })
+    "item" => {
+      edit trade = @sheet.trades.last() else fail line.problem("an item needs a trade above it")
+      trade.items.push(line.item())
+    }
+    "add" => @add_entry(:row(line.row()))
+    "repeat" => {
+      if @open_groups.size == max_nesting {
+        fail line.problem("repeats can be nested at most {max_nesting} deep")
+      }
+
+      @open_groups.push(line.group())
+    }
+    "end" => {
+      if not line.rest.is_empty() { fail line.problem("only a comment may follow 'end'") }
+      group = @open_groups.pop() else fail line.problem("this end has no repeat")
+      @add_entry(:group(group))
+    }
+    else =>
+      fail line.problem("a line begins with trade, item, add, repeat or end, not '{line.keyword}'")
+  }
+}
+
+fn Parser.add_entry(edit self, take entry: Entry) {
+  if edit @open_groups.last() is some(group) {
+    group.entries.push(entry)
+  } else {
+    @sheet.entries.push(entry)
+  }
 }
 
 fn split_lines(sheet_name: Str, contents: [u8]) -> List<Line> {
@@ -78,8 +116,8 @@ fn Line.name(self, written: Str) -> Name {
 
 // Splits at the last colon, since a name such as "Concrete 1:2:4" has its own.
 fn Line.name_and_value(self, example: Str) -> (Name, Str) {
-  (name, some(value)) = @rest.cut_last(':')
-    else fail @problem("a colon is missing, as in '{@keyword} Wall plaster: {example}'")
+  (name, some(value)) =
+    @rest.cut_last(':') else fail @problem("a colon is missing, as in '{@keyword} {example}'")
 
   (@name(name), value.trim())
 }
@@ -89,7 +127,7 @@ fn Line.measurement(self, text: Str) -> Measurement {
 }
 
 fn Line.item(self) -> Item {
-  (name, symbol) = @name_and_value("m2")
+  (name, symbol) = @name_and_value("Wall plaster: m2")
   unit =
     Unit.from_symbol(symbol) else fail @problem(measurement.Mistake.unknown_unit(symbol).message())
 
@@ -97,7 +135,18 @@ fn Line.item(self) -> Item {
 }
 
 fn Line.row(self) -> Row {
-  (item, figures) = @name_and_value("4.2 m x 2.7 m")
+  (item, figures) = @name_and_value("Wall plaster: 4.2 m x 2.7 m")
   Measurement { times, size } = @measurement(figures)
   Row { place: @place, item, times, size }
+}
+
+// A group's name is only there for the reader.
+fn Line.group(self) -> Group {
+  (_, figures) = @name_and_value("Floors: 3")
+  Measurement { times, size } = @measurement(figures)
+  if size.kind is not :count {
+    fail @problem("a repeat takes a count, not {size.kind.noun}")
+  }
+
+  Group { place: @place, times }
 }

@@ -18,8 +18,7 @@ test "a sheet has trades with their items, and rows" {
   item = sheet.trades[0].items[0]
   expect item.name.text == "Mix 1:2:4" and item.unit == :m3
 
-  expect sheet.rows.size == 1
-  row = sheet.rows[0]
+  [:row(row)] = sheet.entries else panic("there's one row")
   expect row.place == Place { sheet: "s", line: 5 }
   expect row.item.key == item.name.key
   expect row.times == Nat.from_u64(2) and row.size == Quantity.read("1.5", :m3)
@@ -31,7 +30,7 @@ test "a sheet that was saved on Windows reads the same" {
 
 test refusal {
   ""                          => "accepted"
-  "\nWalls: 4 m"              => "s:2: a line begins with trade, item or add, not 'walls:'"
+  "\nWalls: 4 m"              => "s:2: a line begins with trade, item, add, repeat or end, not 'walls:'"
   "trade"                     => "s:1: a name is missing after 'trade'"
   "item Walls: m2"            => "s:1: an item needs a trade above it"
   "trade A\nitem Walls m2"    => "s:2: a colon is missing, as in 'item Wall plaster: m2'"
@@ -42,3 +41,17 @@ test refusal {
 
 expect refusal("trade A\nitem Walls: sqm").starts_with("s:2: 'sqm' isn't a unit")
 expect refusal(['\n', 0xb2]) == "s:2: this line isn't UTF-8 text"
+
+test "a group has to be opened with a count, and closed once" {
+  expect refusal("repeat A: 2\nrepeat B: 3\nend") == "s:1: this repeat has no end"
+  expect refusal("repeat A: 2\nend\nend") == "s:3: this end has no repeat"
+  expect refusal("repeat A: 2\nend caps: 4") == "s:2: only a comment may follow 'end'"
+  expect refusal("repeat 3 floors") == "s:1: a colon is missing, as in 'repeat Floors: 3'"
+  expect refusal("repeat A: 2 m\nend") == "s:1: a repeat takes a count, not a length"
+  expect refusal("repeat A: 1.5\nend") == "s:1: '1.5' needs a unit, or else to be a whole number"
+}
+
+test "groups nest 100 deep" {
+  expect refusal("repeat A: 2\n".repeat(100) + "end\n".repeat(100)) == "accepted"
+  expect refusal("repeat A: 2\n".repeat(101)) == "s:101: repeats can be nested at most 100 deep"
+}
