@@ -1,6 +1,6 @@
 // Totals the rows. The spec functions say what a bill should hold, and the claims tie it to them.
 import big { Integer, Nat }
-import ./catalog { Catalog }
+import ./catalog { Catalog, Listing }
 import ./sheet { Entry, Place, Problem, Row }
 
 // Each measured item's exact total, in ticks, by the key of its name.
@@ -9,9 +9,28 @@ pub type Totals = Map<Text, Integer>
 // A row with all its multipliers applied. `amount` is what it gives to its item, in ticks.
 pub data Working { row: Row, amount: Integer }
 
-// A row may be billed if its item is declared, and is measured in the same kind of unit.
+// The threshold that the trade of a row's item has for that kind of measure.
+spec fn threshold_for(row: Row, catalog: Catalog) -> Int? {
+  listing = catalog.items.get(row.item.key) else return none
+  threshold = catalog.thresholds.get((listing.trade, listing.item.unit.kind)) else return none
+  threshold.size.ticks.value()
+}
+
+// A row may be billed if its item is declared, and is measured in the same kind of unit. A
+// deduction also needs a threshold to be judged by.
 spec fn is_billable(row: Row, catalog: Catalog) -> Bool {
-  catalog.items.get(row.item.key) is some(listing) and listing.item.unit.kind == row.size.kind
+  catalog.items.get(row.item.key) is some(listing)
+    and listing.item.unit.kind == row.size.kind
+    and (row.action is :add or threshold_for(row, catalog) is not none)
+}
+
+// What one of a row's things gives to its item, before any multiplier.
+spec fn amount_of_one(row: Row, catalog: Catalog) -> Int {
+  size = row.size.ticks.value()
+  match row.action {
+    :add => size
+    :deduct => if threshold_for(row, catalog) is some(limit) and size > limit { -size } else { 0 }
+  }
 }
 
 spec fn has_only_billable_rows(entry: Entry, catalog: Catalog) -> Bool {
@@ -30,10 +49,15 @@ spec fn has_bad_row_at(entry: Entry, place: Place, catalog: Catalog) -> Bool {
 
 // What an entry gives to an item. A group gives its multiplier times all that's inside it. This
 // works from the rows outward, where the code passes the multipliers inward.
-spec fn amount_for(item: Text, entry: Entry) -> Int {
+spec fn amount_for(item: Text, entry: Entry, catalog: Catalog) -> Int {
   match entry {
-    :row(row) => if row.item.key == item { row.times.value() * row.size.ticks.value() } else { 0 }
-    :group(group) => group.times.value() * group.entries.sum(inner => amount_for(item, inner))
+    :row(row) => if row.item.key == item {
+      row.times.value() * amount_of_one(row, catalog)
+    } else {
+      0
+    }
+    :group(group) =>
+      group.times.value() * group.entries.sum(inner => amount_for(item, inner, catalog))
   }
 }
 
@@ -55,7 +79,7 @@ pub fn total(entries: [Entry], catalog: Catalog) -> Totals {
   // Each item gets all of its own rows, with every multiplier applied once, and nothing else.
   claim if succeeds {
     every item: Text {
-      total_for(item, result) == entries.sum(entry => amount_for(item, entry))
+      total_for(item, result) == entries.sum(entry => amount_for(item, entry, catalog))
     }
   }
 
@@ -75,7 +99,7 @@ fn work_out(entries: [Entry], repeats: Nat, catalog: Catalog, edit workings: Lis
     every item: Text {
       worked_for(item, workings)
         == worked_for(item, old workings)
-          + repeats.value() * entries.sum(entry => amount_for(item, entry))
+          + repeats.value() * entries.sum(entry => amount_for(item, entry, catalog))
     }
   }
 
@@ -83,7 +107,7 @@ fn work_out(entries: [Entry], repeats: Nat, catalog: Catalog, edit workings: Lis
     invariant every item: Text {
       worked_for(item, workings)
         == worked_for(item, old workings)
-          + repeats.value() * entries[..at].sum(done => amount_for(item, done))
+          + repeats.value() * entries[..at].sum(done => amount_for(item, done, catalog))
     }
 
     match entry {
@@ -94,8 +118,62 @@ fn work_out(entries: [Entry], repeats: Nat, catalog: Catalog, edit workings: Lis
 }
 
 fn work_out_row(row: Row, repeats: Nat, catalog: Catalog) -> Working {
-  check(row, catalog)
-  Working { row, amount: repeats.mul(row.times).mul(row.size.ticks).to_integer() }
+  claim succeeds == is_billable(row, catalog)
+  claim if fails Problem(problem) { problem.place == row.place }
+  claim if succeeds {
+    result.row == row
+      and result.amount.value()
+        == repeats.value() * (row.times.value() * amount_of_one(row, catalog))
+  }
+
+  // An opening never adds to the bill, and small ones take nothing off, however many there are.
+  claim if succeeds and row.action is :deduct {
+    result.amount.value() <= 0
+      and if threshold_for(row, catalog) is some(limit) and row.size.ticks.value() <= limit {
+        result.amount.value() == 0
+      }
+  }
+
+  listing = listing_for(row, catalog)
+  gross = repeats.mul(row.times).mul(row.size.ticks).to_integer()
+  amount = match row.action {
+    :add => gross
+    :deduct => if is_over_threshold(row, listing, catalog) {
+      gross.neg()
+    } else {
+      Integer.from_int(0)
+    }
+  }
+
+  Working { row, amount }
+}
+
+// Finds a row's item, and refuses a row of another kind of measure.
+fn listing_for(row: Row, catalog: Catalog) -> read Listing {
+  listing = catalog.items.get(row.item.key)
+    else fail Problem { place: row.place, message: "no item line declares '{row.item.text}'" }
+
+  item = listing.item
+  if item.unit.kind != row.size.kind {
+    fail Problem {
+      place: row.place,
+      message: "this row is {row.size.kind.noun}, but '{item.name.text}' is {item.unit.kind.noun}"
+        + " in {item.unit.symbol()} (declared at {item.place.text()})",
+    }
+  }
+
+  listing
+}
+
+// Judges a single opening, so no multiplier plays a part, not even the row's own.
+fn is_over_threshold(opening: Row, listing: Listing, catalog: Catalog) -> Bool {
+  threshold = catalog.thresholds.get((listing.trade, opening.size.kind)) else fail Problem {
+    place: opening.place,
+    message: "the trade of '{listing.item.name.text}' has no threshold for {opening.size.kind.noun};"
+      + " to deduct everything, give it 'threshold 0 {listing.item.unit.symbol()}'",
+  }
+
+  opening.size.ticks.compare(threshold.size.ticks) > 0
 }
 
 fn add_up(workings: [Working]) -> Totals {
@@ -110,21 +188,4 @@ fn add_up(workings: [Working]) -> Totals {
   }
 
   totals
-}
-
-fn check(row: Row, catalog: Catalog) {
-  claim succeeds == is_billable(row, catalog)
-  claim if fails Problem(problem) { problem.place == row.place }
-
-  listing = catalog.items.get(row.item.key)
-    else fail Problem { place: row.place, message: "no item line declares '{row.item.text}'" }
-
-  item = listing.item
-  if item.unit.kind != row.size.kind {
-    fail Problem {
-      place: row.place,
-      message: "this row is {row.size.kind.noun}, but '{item.name.text}' is {item.unit.kind.noun}"
-        + " in {item.unit.symbol()} (declared at {item.place.text()})",
-    }
-  }
 }

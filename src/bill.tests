@@ -6,6 +6,13 @@ const declarations = """
   trade Concrete
   item Slab: m3
   item Pads: nr
+  trade Masonry
+  threshold 0.5 m2
+  trade Painting
+  threshold 2 m2
+  threshold 0 nr
+  item Paint: m2
+  item Doors: nr
   """
 
 // Lists each item's total, or says what stopped the bill.
@@ -65,4 +72,49 @@ test "a group that's repeated no times adds nothing, but its rows are still chec
 test "multipliers can't overflow" {
   expect billed("repeat A: 1000\n".repeat(100) + "add Pads: 1\n" + "end\n".repeat(100))
     == "pads 1" + "000".repeat(100)
+}
+
+fn wall_less(figures: Str) -> Text { billed("add Wall: 100 m2\ndeduct Wall: {figures}") }
+
+test wall_less {
+  "900 mm x 2.1 m"          => "wall 98.11"
+  "2 x 900 mm x 2.1 m"      => "wall 96.22"
+  "0.499 m2"                => "wall 100.00"
+  "0.5 m2"                  => "wall 100.00"
+  "625 mm x 80 cm"          => "wall 100.00"
+  "0.500000000000000001 m2" => "wall 99.50"
+  "20 x 200 mm x 200 mm"    => "wall 100.00"
+  "0.04 m2 x 20 nr"         => "wall 100.00"
+}
+
+test "multipliers apply to a door, and don't make vents into a hole" {
+  expect billed("""
+    repeat Floors: 3
+      repeat Rooms: 6
+        add Wall: 40 m2
+        deduct Wall: 2 m2
+        repeat Vents: 20
+          deduct Wall: 0.04 m2
+        end
+      end
+    end
+    """)
+    == "wall 684.00"
+}
+
+test "each trade judges an opening by its own threshold" {
+  expect billed("add Wall: 9 m2\nadd Paint: 9 m2\ndeduct Wall: 1 m2\ndeduct Paint: 1 m2")
+    == "wall 8.00, paint 9.00"
+}
+
+expect billed("add Doors: 10\ndeduct Doors: 3") == "doors 7"
+
+test "a deduction of the wrong kind stops the bill, even if it's too small to count" {
+  expect wall_less("1 mm").starts_with("s:2: this row is a length, but 'Wall' is an area")
+}
+
+test "a deduction with no threshold to judge it by stops the bill" {
+  expect billed("deduct Slab: 1 m3")
+    == "s:1: the trade of 'Slab' has no threshold for a volume;"
+      + " to deduct everything, give it 'threshold 0 m3'"
 }

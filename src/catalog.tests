@@ -15,3 +15,13 @@ test "an item has one trade and one unit" {
     message: "'Walls' has another trade or unit at s:2",
   }
 }
+
+test "a trade has one threshold for each kind of measure" {
+  paint = "trade Paint\nthreshold 0.5 m2\nthreshold 1 m\n"
+  expect catalog_of("{paint}trade paint\nthreshold 5000 cm2").thresholds.size == 2
+  expect catalog_of("{paint}trade Plaster\nthreshold 1 m2").thresholds.size == 3
+  expect catalog_of("{paint}threshold 1 m2") fails Problem {
+    place: Place { sheet: "s", line: 4 },
+    message: "this trade has another threshold for an area at s:2",
+  }
+}

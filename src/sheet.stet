@@ -1,9 +1,11 @@
 // Reads a takeoff sheet. Each line begins with a keyword, so no name can be mistaken for one.
 //
 //     trade Plastering
+//     threshold 0.5 m2
 //     item Wall plaster: m2
 //     repeat Floors: 3
 //       add Wall plaster: 4.2 m x 2.7 m  // a comment
+//       deduct Wall plaster: 900 mm x 2.1 m
 //     end
 import big { Nat }
 import unicode
@@ -22,10 +24,13 @@ pub data Problem { place: Place, message: Text }
 pub data Name { text: Text, key: Text }
 
 pub data Item { place: Place, name: Name, unit: Unit }
-pub data Trade { name: Name, items: List<Item> = [] }
+pub data Threshold { place: Place, size: Quantity }
+pub data Trade { name: Name, items: List<Item> = [], thresholds: List<Threshold> = [] }
+
+pub type Action = add | deduct
 
 // `size` is that of a single thing, and `times` is how many of them the row itself counts.
-pub data Row { place: Place, item: Name, times: Nat, size: Quantity }
+pub data Row { place: Place, action: Action, item: Name, times: Nat, size: Quantity }
 
 // `place` is the line that opens the group.
 pub data Group { place: Place, times: Nat, entries: List<Entry> = [] }
@@ -59,7 +64,12 @@ fn Parser.read_line(edit self, line: Line) {
       edit trade = @sheet.trades.last() else fail line.problem("an item needs a trade above it")
       trade.items.push(line.item())
     }
-    "add" => @add_entry(:row(line.row()))
+    "threshold" => {
+      edit trade = @sheet.trades.last() else fail line.problem("a threshold needs a trade above it")
+      trade.thresholds.push(line.threshold())
+    }
+    "add" => @add_entry(:row(line.row(:add)))
+    "deduct" => @add_entry(:row(line.row(:deduct)))
     "repeat" => {
       if @open_groups.size == max_nesting {
         fail line.problem("repeats can be nested at most {max_nesting} deep")
@@ -72,8 +82,9 @@ fn Parser.read_line(edit self, line: Line) {
       group = @open_groups.pop() else fail line.problem("this end has no repeat")
       @add_entry(:group(group))
     }
-    else =>
-      fail line.problem("a line begins with trade, item, add, repeat or end, not '{line.keyword}'")
+    else => fail line.problem(
+      "a line begins with trade, threshold, item, add, deduct, repeat or end, not '{line.keyword}'"
+    )
   }
 }
 
@@ -134,10 +145,15 @@ fn Line.item(self) -> Item {
   Item { place: @place, name, unit }
 }
 
-fn Line.row(self) -> Row {
+fn Line.threshold(self) -> Threshold {
+  Measurement { times, size } = @measurement(@rest)
+  Threshold { place: @place, size: Quantity { kind: size.kind, ticks: times.mul(size.ticks) } }
+}
+
+fn Line.row(self, action: Action) -> Row {
   (item, figures) = @name_and_value("Wall plaster: 4.2 m x 2.7 m")
   Measurement { times, size } = @measurement(figures)
-  Row { place: @place, item, times, size }
+  Row { place: @place, action, item, times, size }
 }
 
 // A group's name is only there for the reader.

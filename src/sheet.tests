@@ -30,7 +30,7 @@ test "a sheet that was saved on Windows reads the same" {
 
 test refusal {
   ""                          => "accepted"
-  "\nWalls: 4 m"              => "s:2: a line begins with trade, item, add, repeat or end, not 'walls:'"
+  "threshold 1 m2"            => "s:1: a threshold needs a trade above it"
   "trade"                     => "s:1: a name is missing after 'trade'"
   "item Walls: m2"            => "s:1: an item needs a trade above it"
   "trade A\nitem Walls m2"    => "s:2: a colon is missing, as in 'item Wall plaster: m2'"
@@ -38,6 +38,9 @@ test refusal {
   "add Walls:"                => "s:1: a number is missing"
   "// hall\radd Walls: 4 m\r" => "s:1: lines have to end with LF or CR LF"
 }
+
+expect refusal("\nWalls: 4 m")
+  == "s:2: a line begins with trade, threshold, item, add, deduct, repeat or end, not 'walls:'"
 
 expect refusal("trade A\nitem Walls: sqm").starts_with("s:2: 'sqm' isn't a unit")
 expect refusal(['\n', 0xb2]) == "s:2: this line isn't UTF-8 text"
