@@ -7,18 +7,37 @@ import ./catalog { Catalog }
 import ./report
 import ./sheet { Problem, Sheet }
 
-// Totals a takeoff sheet into a bill of quantities. With no SHEET, it reads standard input.
-data Options { file: cli.File? }
+// Totals takeoff sheets into a bill of quantities. With no SHEET, it reads standard input.
+data Options { files: List<cli.File> }
 
-Options is cli.Cli { file as "SHEET" }
+Options is cli.Cli { files as "SHEET" }
 
-fn read_sheet(file: cli.File?) -> Sheet {
-  named = file else return sheet.parse("stdin", io.read_stdin())
-  sheet.parse(named.text(), io.read(named.path()))
+// Its rows would be counted twice, as after `takeoff rules.txt *.txt`.
+data RepeatedSheet { name: Text }
+
+// Reads the sheets as one. Each is parsed alone, so a group or a trade can't run on into the next.
+fn read_sheets(files: [cli.File]) -> Sheet {
+  if files.is_empty() { return sheet.parse("stdin", io.read_stdin()) }
+
+  var combined = Sheet {}, files_by_contents = Map<List<u8>, List<cli.File>>()
+  for file in files {
+    contents = io.read(file.path())
+    edit alike = files_by_contents.get_or_insert(contents, [])
+    for earlier in alike {
+      if io.is_same_file(earlier.path(), file.path()) { fail RepeatedSheet { name: file.text() } }
+    }
+
+    alike.push(file)
+    Sheet { trades, entries } = take sheet.parse(file.text(), contents)
+    combined.trades.append(trades)
+    combined.entries.append(entries)
+  }
+
+  combined
 }
 
 fn run(options: Options) -> Text {
-  takeoff = read_sheet(options.file)
+  takeoff = read_sheets(options.files)
   catalog = Catalog.of(takeoff.trades)
   report.bill_table(bill.total(takeoff.entries, catalog), catalog)
 }
@@ -33,6 +52,7 @@ fn main() -> u8 {
   output = run(options) catch failure {
     return match failure {
       Problem(problem) => report_error(1, "{problem.place.text()}: {problem.message}")
+      RepeatedSheet(repeated) => report_error(2, "takeoff: {repeated.name} is given twice")
       io.Error(e) => report_error(2, "takeoff: {e}")
     }
   }

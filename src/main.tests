@@ -1,5 +1,5 @@
 // These tests run the real main on a simulated machine.
-import server/scenarios { CommandResult, run_command, start_command }
+import server/scenarios { CommandResult, run_command, start_command, write_file }
 
 const garage = """
   trade Concrete
@@ -44,6 +44,35 @@ test "a row of the wrong kind stops the bill, and none of it is printed" with sc
       exit_code: 1,
       stderr: "stdin:13: this row is an area, but 'Slab' is a volume in m3 (declared at stdin:2)\n",
     }
+  })
+}
+
+test "sheets share their declarations, in any order" with scenarios {
+  with_tool(() => {
+    write_file("porch", "add Doors: 1")
+    write_file("twin", "add Doors: 1")
+    expected = CommandResult { stdout: garage_bill.replace("2  nr", "4  nr") }
+    expect run_command("garage porch twin") == expected
+    expect run_command("porch twin garage") == expected
+  })
+}
+
+test "a group or a trade ends with its sheet" with scenarios {
+  with_tool(() => {
+    write_file("open", "repeat Floors: 2")
+    write_file("close", "end")
+    write_file("item", "item Stairs: nr")
+    expect run_command("open garage close")
+      == CommandResult { exit_code: 1, stderr: "open:1: this repeat has no end\n" }
+    expect run_command("garage item")
+      == CommandResult { exit_code: 1, stderr: "item:1: an item needs a trade above it\n" }
+  })
+}
+
+test "no sheet is counted twice" with scenarios {
+  with_tool(() => {
+    expect run_command("garage ./garage")
+      == CommandResult { exit_code: 2, stderr: "takeoff: ./garage is given twice\n" }
   })
 }
 
