@@ -6,8 +6,12 @@ import ./sheet { Entry, Place, Problem, Row }
 // Each measured item's exact total, in ticks, by the key of its name.
 pub type Totals = Map<Text, Integer>
 
-// A row with all its multipliers applied. `amount` is what it gives to its item, in ticks.
-pub data Working { row: Row, amount: Integer }
+pub type Effect = added | deducted | too_small
+
+// `times` is the product of all the row's multipliers, and `amount` is what it gives to its item.
+pub data Working { row: Row, times: Nat, effect: Effect, amount: Integer }
+
+pub data Bill { totals: Totals, workings: List<Working> }
 
 // The threshold that the trade of a row's item has for that kind of measure.
 spec fn threshold_for(row: Row, catalog: Catalog) -> Int? {
@@ -69,7 +73,7 @@ spec fn total_for(item: Text, totals: Totals) -> Int {
   if totals.get(item) is some(total) { total.value() } else { 0 }
 }
 
-pub fn total(entries: [Entry], catalog: Catalog) -> Totals {
+pub fn total(entries: [Entry], catalog: Catalog) -> Bill {
   // There's a bill exactly when every row may be billed, and otherwise the error is at a bad row.
   claim succeeds == every entry in entries { has_only_billable_rows(entry, catalog) }
   claim if fails Problem(problem) {
@@ -79,13 +83,13 @@ pub fn total(entries: [Entry], catalog: Catalog) -> Totals {
   // Each item gets all of its own rows, with every multiplier applied once, and nothing else.
   claim if succeeds {
     every item: Text {
-      total_for(item, result) == entries.sum(entry => amount_for(item, entry, catalog))
+      total_for(item, result.totals) == entries.sum(entry => amount_for(item, entry, catalog))
     }
   }
 
   var workings = List<Working>()
   work_out(entries, Nat.from_u64(1), catalog, edit workings)
-  add_up(workings)
+  Bill { totals: add_up(workings), workings }
 }
 
 // `repeats` is the product of the multipliers of all the groups around these entries.
@@ -135,17 +139,20 @@ fn work_out_row(row: Row, repeats: Nat, catalog: Catalog) -> Working {
   }
 
   listing = listing_for(row, catalog)
-  gross = repeats.mul(row.times).mul(row.size.ticks).to_integer()
-  amount = match row.action {
-    :add => gross
-    :deduct => if is_over_threshold(row, listing, catalog) {
-      gross.neg()
-    } else {
-      Integer.from_int(0)
-    }
+  effect: Effect = match row.action {
+    :add => :added
+    :deduct => if is_over_threshold(row, listing, catalog) { :deducted } else { :too_small }
   }
 
-  Working { row, amount }
+  times = repeats.mul(row.times)
+  gross = times.mul(row.size.ticks).to_integer()
+  amount = match effect {
+    :added => gross
+    :deducted => gross.neg()
+    :too_small => Integer.from_int(0)
+  }
+
+  Working { row, times, effect, amount }
 }
 
 // Finds a row's item, and refuses a row of another kind of measure.

@@ -19,7 +19,7 @@ const declarations = """
 fn billed(rows: Str) -> Text {
   {
     catalog = Catalog.of(sheet.parse("rules", declarations).trades)
-    totals = total(sheet.parse("s", rows).entries, catalog)
+    totals = total(sheet.parse("s", rows).entries, catalog).totals
     totals.map((key, sum) => "{key} {catalog.items[key].item.unit.format(sum)}").join(", ")
   } catch problem {
     "{problem.place.text()}: {problem.message}"

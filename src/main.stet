@@ -8,9 +8,12 @@ import ./report
 import ./sheet { Problem, Sheet }
 
 // Totals takeoff sheets into a bill of quantities. With no SHEET, it reads standard input.
-data Options { files: List<cli.File> }
+data Options {
+  files: List<cli.File>,
+  workings: Bool,  // under each item, show what each of its rows came to
+}
 
-Options is cli.Cli { files as "SHEET" }
+Options is cli.Cli { files as "SHEET", workings as "-w --workings" }
 
 // Its rows would be counted twice, as after `takeoff rules.txt *.txt`.
 data RepeatedSheet { name: Text }
@@ -39,7 +42,7 @@ fn read_sheets(files: [cli.File]) -> Sheet {
 fn run(options: Options) -> Text {
   takeoff = read_sheets(options.files)
   catalog = Catalog.of(takeoff.trades)
-  report.bill_table(bill.total(takeoff.entries, catalog), catalog)
+  report.bill_table(bill.total(takeoff.entries, catalog), catalog, options.workings)
 }
 
 // Prints one line on standard error, with any control characters escaped, and returns the code.

@@ -38,6 +38,32 @@ test "the bill is grouped by trade, and leaves out what wasn't measured" with sc
   })
 }
 
+test "the workings show each row's multiplier, and what became of each opening" with scenarios {
+  with_tool(() => {
+    write_file(
+      "s",
+      """
+        trade Masonry
+        threshold 0.5 m2
+        item Wall: m2
+        repeat Floors: 3
+          add Wall: 4 x 5 m x 2 m
+          deduct Wall: 1 m x 2 m
+          deduct Wall: 20 x 200 mm x 200 mm
+        end
+        """,
+    )
+    expect run_command("--workings s").stdout == """
+      Masonry
+        Wall   114.00  m2
+          s:5  120.00      add 12 x 10.00
+          s:6   -6.00      deduct 3 x 2.00
+          s:7    0.00      ignore 60 x 0.04, not over the threshold
+
+      """
+  })
+}
+
 test "a row of the wrong kind stops the bill, and none of it is printed" with scenarios {
   with_tool(() => {
     expect run_command("", input: "{garage}\nadd Slab: 6 m x 3 m") == CommandResult {
