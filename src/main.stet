@@ -42,7 +42,9 @@ fn read_sheets(files: [cli.File]) -> Sheet {
 fn run(options: Options) -> Text {
   takeoff = read_sheets(options.files)
   catalog = Catalog.of(takeoff.trades)
-  report.bill_table(bill.total(takeoff.entries, catalog), catalog, options.workings)
+  totalled = bill.total(takeoff.entries, catalog)
+  for warning in report.warnings(totalled, catalog) { Log.line("{system.unquoted_line(warning)}") }
+  report.bill_table(totalled, catalog, options.workings)
 }
 
 // Prints one line on standard error, with any control characters escaped, and returns the code.

@@ -73,6 +73,19 @@ test "a row of the wrong kind stops the bill, and none of it is printed" with sc
   })
 }
 
+test "a total below zero is printed, with a warning" with scenarios {
+  with_tool(() => {
+    omission = "trade Paint\nthreshold 0 m2\nitem Walls: m2\ndeduct Walls: 2 m2\n"
+    expect run_command("", input: omission) == CommandResult {
+      stdout: "Paint\n  Walls  -2.00  m2\n",
+      stderr: "stdin:3: warning: more is deducted from 'Walls' than is added\n",
+    }
+
+    expect run_command("", input: "{omission}add Walls: 2 m2")
+      == CommandResult { stdout: "Paint\n  Walls  0.00  m2\n" }
+  })
+}
+
 test "sheets share their declarations, in any order" with scenarios {
   with_tool(() => {
     write_file("porch", "add Doors: 1")

@@ -45,3 +45,12 @@ fn working_line(working: Working, unit: Unit) -> List<Text> {
 
   ["    {row.place.text()}", unit.format(working.amount), "", note]
 }
+
+// More was deducted than added. That may be meant, on a sheet of omissions, but seldom is.
+pub fn warnings(bill: Bill, catalog: Catalog) -> List<Text> {
+  bill.totals.filter_map((key, total) => {
+    if not total.negative { return none }
+    item = catalog.items[key].item
+    "{item.place.text()}: warning: more is deducted from '{item.name.text}' than is added"
+  })
+}
