@@ -18,3 +18,16 @@
 4. Every row counts toward the item that it names, and no other. A line that can't be understood
    stops the bill, and is never skipped.
 5. Nothing is lost to rounding on the way. A total is rounded once, when it's printed.
+
+## Other rules
+- An item's name is unique across all trades. A declaration may be repeated, but one that gives an
+  item another trade or unit, or a trade another threshold, stops the bill.
+- Trades and items are billed in the order of their first declaration, with that spelling. An item
+  with no rows is left out, and so is a trade with no such items.
+- A multiplier may be 0. The rows that it covers are still checked, and their items are still listed.
+- A group has to end on the sheet where it began.
+- Only the first mistake that's found is reported.
+- A file that's named twice is refused, since its rows would count twice.
+- Only feet and inches may stand side by side, with a space after `ft`. Numbers have no sign and no
+  commas, and at most 5,000 digits.
+- The figures in `--workings` are each rounded for display, so they may not add up to the last place.

@@ -140,3 +140,23 @@ test "a reader that goes away ends the tool with 141" with scenarios {
     expect process.wait_for_exit(1m) == 141
   })
 }
+
+const hotel: [u8] = embed "../examples/hotel.txt"
+
+test "the README's example" with scenarios {
+  with_tool(() => {
+    write_file("hotel", hotel)
+    expect run_command("hotel").stdout == """
+      Concrete
+        Floor slab    56.700  m3
+
+      Plastering
+        Wall plaster  782.46  m2
+
+      Joinery
+        Skirting      286.20  m
+        Doors             18  nr
+
+      """
+  })
+}
