@@ -174,10 +174,12 @@ fn listing_for(row: Row, catalog: Catalog) -> read Listing {
 
 // Judges a single opening, so no multiplier plays a part, not even the row's own.
 fn is_over_threshold(opening: Row, listing: Listing, catalog: Catalog) -> Bool {
-  threshold = catalog.thresholds.get((listing.trade, opening.size.kind)) else fail Problem {
+  item = listing.item
+  kind = opening.size.kind
+  threshold = catalog.thresholds.get((listing.trade, kind)) else fail Problem {
     place: opening.place,
-    message: "the trade of '{listing.item.name.text}' has no threshold for {opening.size.kind.noun};"
-      + " to deduct everything, give it 'threshold 0 {listing.item.unit.symbol()}'",
+    message: "the trade of '{item.name.text}' has no threshold for {kind.noun};"
+      + " to deduct everything, give it 'threshold 0 {item.unit.symbol()}'",
   }
 
   opening.size.ticks.compare(threshold.size.ticks) > 0
