@@ -26,6 +26,8 @@
   with no rows is left out, and so is a trade with no such items.
 - A multiplier may be 0. The rows that it covers are still checked, and their items are still listed.
 - A group has to end on the sheet where it began.
+- Lines end with LF or CR LF. Any other line break between two words, even in a comment, stops the
+  bill: a lone CR, a vertical tab, a form feed, U+0085, U+2028 or U+2029.
 - Only the first mistake that's found is reported.
 - A file that's named twice is refused, since its rows would count twice.
 - Only feet and inches may stand side by side, with a space after `ft`. Numbers have no sign and no

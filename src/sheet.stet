@@ -103,8 +103,7 @@ fn split_lines(sheet_name: Str, contents: [u8]) -> List<Line> {
     place = Place { sheet: sheet_name, line: number }
     text = bytes.utf8() else fail Problem { place, message: "this line isn't UTF-8 text" }
 
-    // An editor may show these as line breaks, and a comment would then hide the rows after it.
-    if unicode.trim(text).chars.any(c => c is '\r' | '\u{85}' | '\u{2028}' | '\u{2029}') {
+    if unicode.trim(text).chars.any(is_line_break) {
       fail Problem { place, message: "lines have to end with LF or CR LF" }
     }
 
@@ -114,6 +113,12 @@ fn split_lines(sheet_name: Str, contents: [u8]) -> List<Line> {
   }
 
   lines
+}
+
+// An editor or a terminal may begin a new line at one of these, and a comment would then hide the
+// rows after it.
+fn is_line_break(c: Char) -> Bool {
+  c is '\r' | '\u{b}' | '\u{c}' | '\u{85}' | '\u{2028}' | '\u{2029}'
 }
 
 fn Line.problem(self, message: Str) -> Problem { Problem { place: @place, message } }

@@ -45,6 +45,22 @@ expect refusal("\nWalls: 4 m")
 expect refusal("trade A\nitem Walls: sqm").starts_with("s:2: 'sqm' isn't a unit")
 expect refusal(['\n', 0xb2]) == "s:2: this line isn't UTF-8 text"
 
+// These are all of Unicode's mandatory line breaks, apart from LF.
+const other_line_breaks = ["\r", "\u{b}", "\u{c}", "\u{85}", "\u{2028}", "\u{2029}"]
+
+test "no line break lets a comment hide a row" {
+  line_break = each(other_line_breaks)
+  before = each("// hall", "add Walls: 1 m // hall", "add Walls: 1 m")
+  expect refusal("\n{before}{line_break}add Walls: 4 m")
+    == "s:2: lines have to end with LF or CR LF"
+}
+
+test "a line break with nothing on one side of it hides nothing, and is only a space" {
+  line_break = each(other_line_breaks)
+  expect parse("s", "{line_break}\n{line_break}add Walls: 4 m // hall{line_break}")
+    == parse("s", "\nadd Walls: 4 m")
+}
+
 test "a group has to be opened with a count, and closed once" {
   expect refusal("repeat A: 2\nrepeat B: 3\nend") == "s:1: this repeat has no end"
   expect refusal("repeat A: 2\nend\nend") == "s:3: this end has no repeat"
