@@ -115,6 +115,24 @@ test "no sheet is counted twice" with scenarios {
   })
 }
 
+test "a sheet that's named twice is refused wherever it stands among others" with scenarios {
+  // The twins are two files with the same contents, so both may be named.
+  var names = List<Str>()
+  for _ in 0..each(3, 4) { names.push(each("porch", "twin", "garage")) }
+  with_tool(() => {
+    write_file("porch", "add Doors: 1")
+    write_file("twin", "add Doors: 1")
+    printed = run_command(names.join(" "))
+    for at, name in names {
+      if not names[..at].has(name) { continue }
+      expect printed == CommandResult { exit_code: 2, stderr: "takeoff: {name} is given twice\n" }
+      return
+    }
+
+    expect printed == CommandResult { stdout: garage_bill.replace("2  nr", "4  nr") }
+  })
+}
+
 test "a sheet can't send control codes to the terminal" with scenarios {
   with_tool(() => {
     printed = run_command("", input: "trade \u{1b}[2J\nitem \u{1b}[1m: nr\nadd \u{1b}[1m: 1")

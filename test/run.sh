@@ -23,6 +23,18 @@ printf 'Concrete\n  Slab    2.700  m3\n' > expected
 expect_exit 0 "$PROGRAM" sheet
 diff expected out
 
+# A link is the same sheet, and a copy is another one.
+cp sheet copy
+ln sheet hard_link
+ln -s sheet soft_link
+expect_exit 0 "$PROGRAM" sheet copy
+expect_text out '5.400  m3'
+for link in hard_link soft_link; do
+  expect_exit 2 "$PROGRAM" sheet copy "$link"
+  expect_text err "$link is given twice"
+  test ! -s out
+done
+
 echo 'add Slab: 6 m x 3 m' >> sheet
 expect_exit 1 "$PROGRAM" sheet
 expect_text err 'sheet:4: this row is an area'
