@@ -6,6 +6,8 @@
   and a trade has one threshold for each of length, area, volume and count.
 - **What if a trade gives no threshold?** SPEC.md says that the user gives it, so a deduction that
   has none to be judged by stops the bill. Neither "deduct it" nor "leave it" is assumed.
+- **What does a threshold for a count mean?** `deduct Doors: 5` is five openings of one each, judged
+  before multiplying. So `threshold 0 nr` deducts them all, and any higher threshold deducts none.
 - **May an item's total be below zero?** A sheet of omissions could mean that, so it's printed, with
   a warning.
 

@@ -61,13 +61,14 @@ case and spacing.
 | Line | What it does |
 |-|-|
 | `trade NAME` | Begins a trade. The thresholds and items below it on that sheet are its own. |
-| `threshold FIGURES` | The trade deducts only openings that are larger than this. It may have one each for lengths, areas, volumes and counts, and needs one for each kind that it deducts. Zero, as in `0 m2` or `0 nr`, deducts everything. |
+| `threshold FIGURES` | The trade deducts only openings that are larger than this. It may have one each for lengths, areas, volumes and counts, and needs one for each kind that it deducts. Zero, as in `0 m2` or `0 nr`, deducts everything. All its figures multiply, so `2 x 0.25 m2` is `0.5 m2`. |
 | `item NAME: UNIT` | Declares an item, and the unit that it's billed in. |
 | `add ITEM: FIGURES` | Adds to an item. |
 | `deduct ITEM: FIGURES` | Deducts an opening, if a single one is over the threshold. |
 | `repeat NAME: COUNT` … `end` | Multiplies all the rows between them. Groups nest up to 100 deep. |
 
-Declarations hold for all the sheets, in any order, so they can be kept on a sheet of their own.
+Declarations hold for all the sheets, in any order, so they can be kept on a sheet of their own. A
+`repeat` around a declaration doesn't change it.
 
 **Figures** are joined by `x`, `×` or `*`, as in `2 x 4.2 m x 8 ft 6 in` or `12 m2 x 150 mm`. A whole
 number with no unit, or with `nr`, is a multiplier, and is never part of an opening's size. Any

@@ -109,6 +109,32 @@ test "each trade judges an opening by its own threshold" {
 
 expect billed("add Doors: 10\ndeduct Doors: 3") == "doors 7"
 
+// What's left of 100 m2 after a single opening, under the trade's `threshold` lines.
+fn left_under(thresholds: Str, opening: Str) -> Text {
+  takeoff =
+    sheet.parse("s", "trade A\nitem B: m2\n{thresholds}\nadd B: 100 m2\ndeduct B: {opening}")
+  catalog = Catalog.of(takeoff.trades)
+  catalog.items["b"].item.unit.format(total(takeoff.entries, catalog).totals["b"])
+}
+
+test "a threshold is the product of all its figures, and no repeat multiplies it" {
+  half_a_square_metre = each(
+    "threshold 2 x 0.25 m2",
+    "threshold 0.25 m x 4 nr x 0.5 m",
+    "threshold 5 x 0.05 m2 x 2",
+    "repeat Floors: 3\nthreshold 0.5 m2\nend",
+  )
+  expect left_under(half_a_square_metre, "0.5 m2") == "100.00"
+  expect left_under(half_a_square_metre, "0.51 m2") == "99.49"
+}
+
+test "a counted opening is one thing, so a threshold of 1 nr or more deducts none" {
+  threshold = each(0..3)
+  takeoff = sheet.parse("s", "trade A\nitem B: nr\nthreshold {threshold} nr\ndeduct B: 5")
+  expect total(takeoff.entries, Catalog.of(takeoff.trades)).totals["b"]
+    == Integer.from_int(if threshold == 0 { -5 } else { 0 })
+}
+
 test "a deduction of the wrong kind stops the bill, even if it's too small to count" {
   expect wall_less("1 mm").starts_with("s:2: this row is a length, but 'Wall' is an area")
 }
