@@ -3,21 +3,37 @@
 import server/scenarios { run_command }
 import ./main
 
-// Each trade has one item. Sizes are in millimetres, squared or cubed, and thresholds are chosen
-// so that some openings tie with them.
-table Work | sides: Int | unit: Str | places: Size | last_place: Int | threshold: Int {
-  skirting | 1          | "m"       | 2            | 10              | 500
-  plaster  | 2          | "m2"      | 2            | 10_000          | 500_000
-  paint    | 2          | "m2"      | 2            | 10_000          | 250_000
-  concrete | 3          | "m3"      | 3            | 1_000_000       | 125_000_000
+type Trade = joinery | plastering | painting | groundwork
+
+// The model's sizes are in tenths of a millimetre, squared or cubed. `unit_side` is the side of the
+// item's unit. The trades take turns, so that the bill has to group their items.
+table Work | trade: Trade | sides: Size | unit: Str | unit_side: Int | places: Size {
+  skirting | :joinery     | 1           | "ft"      | 3048           | 2
+  plaster  | :plastering  | 2           | "m2"      | 10_000         | 2
+  concrete | :groundwork  | 3           | "m3"      | 10_000         | 3
+  doors    | :joinery     | 0           | "nr"      | 1              | 0
+  paint    | :painting    | 2           | "ft2"     | 3048           | 2
+  cornice  | :plastering  | 1           | "m"       | 10_000         | 2
+  fill     | :groundwork  | 3           | "yd3"     | 9144           | 3
+  render   | :plastering  | 2           | "yd2"     | 9144           | 2
 }
 
-table Side | written: Str | mm: Int {
-  half     | "50 cm"      | 500
-  whole    | "1 m"        | 1000
-  small    | "205mm"      | 205
-  imperial | "1 ft 8 in"  | 508
-  long     | "5 yd"       | 4572
+table Side | written: Str | size: Int {
+  half     | "50 cm"      | 5000
+  whole    | "1 m"        | 10_000
+  small    | "205mm"      | 2050
+  imperial | "1 ft 8 in"  | 5080
+  long     | "5 yd"       | 45_720
+}
+
+// These are chosen so that some openings tie with them, and so that two trades disagree.
+table threshold_of(trade: Trade, sides: Size) -> (Str, Int) {
+  :joinery    | 0 => ("0 nr", 0)
+  :joinery    | _ => ("20 in", 5080)
+  :plastering | 1 => ("205 mm", 2050)
+  :plastering | _ => ("2 x 0.25 m2", 50_000_000)
+  :painting   | _ => ("2500 cm2", 25_000_000)
+  :groundwork | _ => ("0.125 m3", 125_000_000_000)
 }
 
 type Copies = Int where 0 <= it <= 3
@@ -28,75 +44,124 @@ type Step = row(Measured) | repeat(Copies) | end
 type Steps = List<Step> where it.size <= 24
 const max_open_groups = 4
 
-// One wall or one opening, which is negative.
-data Piece { work: Work, size: Int }
+// A row that has been written. `sign` is 1 if it adds, -1 if it deducts and 0 if it's too small.
+data Written { place: Text, work: Work, size: Int, sign: Int }
 
 data Model {
-  sheet: Text = "",
-  measured: Set<Work> = Set(),
-  pieces: List<Piece> = [],
+  lines: List<Text> = [],
+  rows: List<Written> = [],
+  pieces: List<Size> = [],                 // an index into `rows` for each wall and each opening
   open_groups: List<(Size, Copies)> = [],  // where each one's pieces start, and its multiplier
+}
+
+// Adds a line to the sheet, and returns its place.
+fn Model.write(edit self, line: Str) -> Text {
+  @lines.push(line)
+  "stdin:{@lines.size}"
+}
+
+fn Model.declare(edit self, work: Work) {
+  _ = @write("trade {work.trade.name}")
+  _ = @write("item {work.name}: {work.unit}")
+  _ = @write("threshold {threshold_of(work.trade, work.sides).0}")
+}
+
+fn Model.measure(edit self, row: Measured) {
+  work = row.work
+  sides = row.sides[..work.sides]
+  figures = sides.map(side => " x {side.written}").join("")
+  keyword = if row.is_opening { "deduct" } else { "add" }
+  place = @write("{keyword} {work.name}: {row.copies}{figures}")
+
+  var size = 1
+  for side in sides { size *= side.size }
+  is_over = size > threshold_of(work.trade, work.sides).1
+  sign = if not row.is_opening { 1 } else if is_over { -1 } else { 0 }
+  for _ in 0..row.copies { @pieces.push(@rows.size) }
+  @rows.push(Written { place, work, size, sign })
 }
 
 fn Model.follow(edit self, step: Step) {
   match step {
-    :row(row) => {
-      sides = row.sides[..row.work.sides]
-      figures = sides.map(side => side.written).join(" x ")
-      keyword = if row.is_opening { "deduct" } else { "add" }
-      @sheet.add("{keyword} {row.work.name}: {row.copies} x {figures}\n")
-      @measured.add(row.work)
-      var size = 1
-      for side in sides { size *= side.mm }
-      if row.is_opening and size <= row.work.threshold { return }
-      for _ in 0..row.copies {
-        @pieces.push(Piece { work: row.work, size: if row.is_opening { -size } else { size } })
-      }
-    }
+    :row(row) => @measure(row)
     :repeat(copies) => if @open_groups.size < max_open_groups {
-      @sheet.add("repeat Rooms: {copies}\n")
+      _ = @write("repeat Rooms: {copies}")
       @open_groups.push((@pieces.size, copies))
     }
     :end => if @open_groups.pop() is some((start, copies)) {
-      @sheet.add("end\n")
+      _ = @write("end")
       inside = @pieces.split_off(start)
       for _ in 0..copies { @pieces.extend(inside) }
     }
   }
 }
 
-fn Model.bill_words(self) -> List<Text> {
-  var words = List<Text>()
-  for work in Work.all {
-    if not @measured.has(work) { continue }
-    exact = @pieces.filter(piece => piece.work == work).sum(piece => piece.size)
-    rounded = (exact.abs() + work.last_place / 2) / work.last_place
-    sign = if exact < 0 and rounded > 0 { "-" } else { "" }
-    one = Int(10).pow(work.places)
-    total = "{sign}{rounded / one}.{(rounded % one).zero_pad(work.places)}"
-    words.append(["{work.name}-trade", work.name, total, work.unit])
-  }
-
-  words
+// Writes a size as a number of the item's unit, with a half going away from zero.
+fn Work.figure(self, exact: Int) -> Text {
+  one = Int(10).pow(@places)
+  unit = i128(@unit_side.pow(@sides))
+  rounded = Int((2 * i128(exact.abs()) * one + unit) / (2 * unit))
+  sign = if exact < 0 and rounded > 0 { "-" } else { "" }
+  fraction = if @places == 0 { "" } else { ".{(rounded % one).zero_pad(@places)}" }
+  "{sign}{rounded / one}{fraction}"
 }
 
-fn declarations() -> Text {
-  Work.all
-    .map(work => {
-      unit = work.unit.replace("m", "mm")
-      "trade {work.name}-trade\nthreshold {work.threshold} {unit}\nitem {work.name}: {work.unit}\n"
-    })
-    .join("")
+fn Model.amount(self, pieces: [Size]) -> Int {
+  pieces.sum(piece => @rows[piece].sign * @rows[piece].size)
+}
+
+fn Model.total(self, work: Work) -> Int {
+  @amount(@pieces.filter(piece => @rows[piece].work == work))
+}
+
+fn Model.working(self, at: Size) -> Text {
+  row = @rows[at]
+  pieces = @pieces.filter(piece => piece == at)
+  figures = "{pieces.size} x {row.work.figure(row.size)}"
+  note = match row.sign {
+    1 => "add {figures}"
+    -1 => "deduct {figures}"
+    else => "ignore {figures}, not over the threshold"
+  }
+
+  "{row.place} {row.work.figure(@amount(pieces))} {note}"
+}
+
+// The bill's lines, without their padding.
+fn Model.bill(self, shows_workings: Bool) -> List<Text> {
+  var lines = List<Text>()
+  for works in Work.all.group_by(work => work.trade).values() {
+    measured = works.filter(work => @rows.any(row => row.work == work))
+    if measured.is_empty() { continue }
+    if not lines.is_empty() { lines.push("") }
+    lines.push(measured[0].trade.name)
+    for work in measured {
+      lines.push("{work.name} {work.figure(@total(work))} {work.unit}")
+      for at, row in @rows {
+        if shows_workings and row.work == work { lines.push(@working(at)) }
+      }
+    }
+  }
+
+  lines
+}
+
+fn without_padding(printed: Str) -> List<Text> {
+  printed.lines().map(line => line.words().list().join(" "))
 }
 
 test "the bill matches one with every copy written out" (steps: Steps) with scenarios {
-  var model = Model { sheet: declarations() }
+  var model = Model {}
+  for work in Work.all { model.declare(work) }
   for step in steps { model.follow(step) }
   while not model.open_groups.is_empty() { model.follow(:end) }
 
   scenarios.run(main.main, autostart: false, () => {
-    printed = run_command("", input: model.sheet)
-    expect printed.exit_code == 0
-    expect printed.stdout.words().list().join(" ") == model.bill_words().join(" ")
+    for shows_workings in [false, true] {
+      option = if shows_workings { "--workings" } else { "" }
+      printed = run_command(option, input: model.lines.join("\n"))
+      expect printed.exit_code == 0
+      expect without_padding(printed.stdout) == model.bill(shows_workings)
+    }
   })
 }
