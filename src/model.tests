@@ -1,6 +1,6 @@
 // Compares the whole command with a plain model, on generated sheets. The model never multiplies
 // by a count: it writes out every copy of every row, and then adds them up one by one.
-import server/scenarios { run_command }
+import server/scenarios { CommandResult, run_command, write_file }
 import ./main
 
 type Trade = joinery | plastering | painting | groundwork
@@ -38,7 +38,7 @@ table threshold_of(trade: Trade, sides: Size) -> (Str, Int) {
 
 type Copies = Int where 0 <= it <= 3
 data Measured { work: Work, is_opening: Bool, copies: Copies, sides: [Side; 3] }
-type Step = row(Measured) | repeat(Copies) | end
+type Step = row(Measured) | repeat(Copies) | end | declare(Work) | next_sheet
 
 // The model's list can triple with each group, so sheets are kept short and shallow.
 type Steps = List<Step> where it.size <= 24
@@ -48,21 +48,24 @@ const max_open_groups = 4
 data Written { place: Text, work: Work, size: Int, sign: Int }
 
 data Model {
-  lines: List<Text> = [],
+  sheets: List<List<Text>> = [[]],    // the lines of each
+  declared: Map<Work, Text> = Map(),  // the place of each item's first declaration
   rows: List<Written> = [],
   pieces: List<Size> = [],                 // an index into `rows` for each wall and each opening
   open_groups: List<(Size, Copies)> = [],  // where each one's pieces start, and its multiplier
 }
 
-// Adds a line to the sheet, and returns its place.
+// Adds a line to the last sheet, and returns its place.
 fn Model.write(edit self, line: Str) -> Text {
-  @lines.push(line)
-  "stdin:{@lines.size}"
+  last = @sheets.size - 1
+  @sheets[last].push(line)
+  "sheet{last}:{@sheets[last].size}"
 }
 
 fn Model.declare(edit self, work: Work) {
   _ = @write("trade {work.trade.name}")
-  _ = @write("item {work.name}: {work.unit}")
+  place = @write("item {work.name}: {work.unit}")
+  _ = @declared.get_or_insert(work, place)
   _ = @write("threshold {threshold_of(work.trade, work.sides).0}")
 }
 
@@ -93,7 +96,29 @@ fn Model.follow(edit self, step: Step) {
       inside = @pieces.split_off(start)
       for _ in 0..copies { @pieces.extend(inside) }
     }
+    :declare(work) => @declare(work)
+    :next_sheet => {
+      while not @open_groups.is_empty() { @follow(:end) }
+      @sheets.push([])
+    }
   }
+}
+
+// The last sheet declares every item, including those that earlier sheets have declared.
+fn Model.finish(edit self) {
+  @follow(:next_sheet)
+  for work in Work.all { @declare(work) }
+}
+
+// Saves the sheets, and runs the command on them all.
+fn Model.run(self, options: Str) -> CommandResult {
+  var arguments = "{options}"
+  for at, lines in @sheets {
+    write_file("sheet{at}", lines.join("\n"))
+    arguments.add(" sheet{at}")
+  }
+
+  run_command(arguments)
 }
 
 // Writes a size as a number of the item's unit, with a half going away from zero.
@@ -130,7 +155,7 @@ fn Model.working(self, at: Size) -> Text {
 // The bill's lines, without their padding.
 fn Model.bill(self, shows_workings: Bool) -> List<Text> {
   var lines = List<Text>()
-  for works in Work.all.group_by(work => work.trade).values() {
+  for works in @declared.keys().group_by(work => work.trade).values() {
     measured = works.filter(work => @rows.any(row => row.work == work))
     if measured.is_empty() { continue }
     if not lines.is_empty() { lines.push("") }
@@ -146,22 +171,59 @@ fn Model.bill(self, shows_workings: Bool) -> List<Text> {
   lines
 }
 
+// There's one for each item whose total is below zero, in the order that they were first measured.
+fn Model.warnings(self) -> Text {
+  var warnings = ""
+  for work in Set.of(@rows.map(row => row.work)) {
+    if @total(work) >= 0 { continue }
+    warnings.add("{@declared[work]}: warning: more is deducted from '{work.name}' than is added\n")
+  }
+
+  warnings
+}
+
 fn without_padding(printed: Str) -> List<Text> {
   printed.lines().map(line => line.words().list().join(" "))
 }
 
 test "the bill matches one with every copy written out" (steps: Steps) with scenarios {
   var model = Model {}
-  for work in Work.all { model.declare(work) }
   for step in steps { model.follow(step) }
-  while not model.open_groups.is_empty() { model.follow(:end) }
+  model.finish()
 
   scenarios.run(main.main, autostart: false, () => {
     for shows_workings in [false, true] {
-      option = if shows_workings { "--workings" } else { "" }
-      printed = run_command(option, input: model.lines.join("\n"))
-      expect printed.exit_code == 0
+      printed = model.run(if shows_workings { "--workings" } else { "" })
+      expect printed.exit_code == 0 and printed.stderr == model.warnings()
       expect without_padding(printed.stdout) == model.bill(shows_workings)
     }
+  })
+}
+
+// Each of these is one bad line, with the start of its error.
+table Mistake     | line: Str                    | message: Str {
+  area_for_volume | "add fill: 4 m x 3 m"        | "this row is an area, but 'fill' is a volume"
+  count_for_area  | "add paint: 0 x 3"           | "this row is a count, but 'paint' is an area"
+  small_length    | "deduct plaster: 1 mm"       | "this row is a length, but 'plaster' is an area"
+  undeclared      | "add plasters: 1 m2"         | "no item line declares 'plasters'"
+  no_threshold    | "deduct cuts: 1 m"           | "the trade of 'cuts' has no threshold"
+  no_keyword      | "plaster: 1 m2"              | "a line begins with"
+  no_unit         | "add plaster: 4.2 x 2.7 m"   | "'4.2' needs a unit"
+  hidden_row      | "// hall\radd plaster: 1 m2" | "lines have to end with LF or CR LF"
+}
+
+test "one bad line stops the bill, wherever it is" (before: Steps, mistake: Mistake, after: Steps)
+    with scenarios {
+  var model = Model { sheets: [["trade sawing", "item cuts: m"]] }
+  for step in before { model.follow(step) }
+  place = model.write(mistake.line)
+  for step in after { model.follow(step) }
+  model.finish()
+
+  scenarios.run(main.main, autostart: false, () => {
+    printed = model.run("")
+    expect printed.exit_code == 1 and printed.stdout == ""
+    expect printed.stderr.starts_with("{place}: {mistake.message}")
+    expect printed.stderr.lines().size == 1
   })
 }
