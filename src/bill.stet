@@ -1,7 +1,7 @@
 // Totals the rows. The spec functions say what a bill should hold, and the claims tie it to them.
 import big { Integer, Nat }
 import ./catalog { Catalog, Listing }
-import ./sheet { Entry, Place, Problem, Row }
+import ./sheet { Entry, Item, Place, Problem, Row, Threshold, Trade }
 
 // Each measured item's exact total, in ticks, by the key of its name.
 pub type Totals = Map<Text, Integer>
@@ -26,6 +26,40 @@ spec fn is_billable(row: Row, catalog: Catalog) -> Bool {
   catalog.items.get(row.item.key) is some(listing)
     and listing.item.unit.kind == row.size.kind
     and (row.action is :add or threshold_for(row, catalog) is not none)
+}
+
+spec fn declares(trades: [Trade], trade: Text, item: Item) -> Bool {
+  any written in trades { written.name.key == trade and written.items.has(item) }
+}
+
+spec fn gives(trades: [Trade], trade: Text, threshold: Threshold) -> Bool {
+  any written in trades {
+    written.name.key == trade and written.thresholds.has(threshold)
+  }
+}
+
+// Ties the two rules above to what the user wrote. A row is judged by the unit on its item's line,
+// and by the threshold on a line of that item's trade, wherever those lines are.
+pub proof fn declarations_judge_a_row(trades: [Trade], trade: Text, item: Item, row: Row) {
+  require declares(trades, trade, item) and item.name.key == row.item.key
+
+  claim if Catalog.of(trades) returns catalog {
+    every threshold: Threshold {
+      if gives(trades, trade, threshold) and threshold.size.kind == item.unit.kind {
+        threshold_for(row, catalog) == threshold.size.ticks.value()
+      }
+    }
+  }
+
+  // No other trade's threshold stands in for a missing one.
+  claim if Catalog.of(trades) returns catalog {
+    has_threshold = any threshold: Threshold {
+      gives(trades, trade, threshold) and threshold.size.kind == item.unit.kind
+    }
+
+    is_billable(row, catalog)
+      == (row.size.kind == item.unit.kind and (row.action is :add or has_threshold))
+  }
 }
 
 // What one of a row's things gives to its item, before any multiplier.

@@ -1,7 +1,7 @@
 // The trades, thresholds and items that the sheets declare. Sheets may repeat a declaration, so
 // that each can stand alone, but they may not contradict one another.
 import ./quantity { Kind }
-import ./sheet { Item, Problem, Threshold, Trade }
+import ./sheet { Item, Place, Problem, Threshold, Trade }
 
 // `trade` is the key of the trade's name.
 pub data Listing { trade: Text, item: Item }
@@ -13,12 +13,101 @@ pub data Catalog {
   thresholds: Map<(Text, Kind), Threshold> = Map(),  // A trade has one for each kind of measure.
 }
 
+// `other` gives this item, which `trade` declared, another trade or unit.
+spec fn contradicts_item(other: Trade, trade: Text, item: Item) -> Bool {
+  any again in other.items {
+    again.name.key == item.name.key and (other.name.key != trade or again.unit != item.unit)
+  }
+}
+
+// `other` is the same trade, and has another threshold for the same kind of measure.
+spec fn contradicts_threshold(other: Trade, trade: Text, threshold: Threshold) -> Bool {
+  other.name.key == trade and any again in other.thresholds {
+    again.size.kind == threshold.size.kind and again.size != threshold.size
+  }
+}
+
+spec fn agree(trade: Trade, other: Trade) -> Bool {
+  key = trade.name.key
+  every item in trade.items { not contradicts_item(other, key, item) }
+    and every threshold in trade.thresholds { not contradicts_threshold(other, key, threshold) }
+}
+
+spec fn disagree_at(place: Place, trade: Trade, other: Trade) -> Bool {
+  key = trade.name.key
+  any item in trade.items { item.place == place and contradicts_item(other, key, item) }
+    or any threshold in trade.thresholds {
+      threshold.place == place and contradicts_threshold(other, key, threshold)
+    }
+}
+
+spec fn Catalog.has_item(self, trade: Text, item: Item) -> Bool {
+  @items.get(item.name.key) is some(listing)
+    and listing.trade == trade
+    and listing.item.unit == item.unit
+}
+
+spec fn Catalog.has_threshold(self, trade: Text, threshold: Threshold) -> Bool {
+  @thresholds.get((trade, threshold.size.kind)) is some(kept) and kept.size == threshold.size
+}
+
+spec fn Catalog.has_all_of(self, trade: Trade) -> Bool {
+  @trade_names.has(trade.name.key)
+    and every item in trade.items { @has_item(trade.name.key, item) }
+    and every threshold in trade.thresholds { @has_threshold(trade.name.key, threshold) }
+}
+
+// All that it holds was declared by one of these trades, and is filed under the right key.
+spec fn Catalog.has_only(self, trades: [Trade]) -> Bool {
+  has_only_their_names = every key, text in @trade_names {
+    any trade in trades { trade.name.key == key and trade.name.text == text }
+  }
+
+  has_only_their_items = every key, listing in @items {
+    listing.item.name.key == key and any trade in trades {
+      trade.name.key == listing.trade and trade.items.has(listing.item)
+    }
+  }
+
+  has_only_their_thresholds = every key, threshold in @thresholds {
+    threshold.size.kind == key.1
+      and any trade in trades { trade.name.key == key.0 and trade.thresholds.has(threshold) }
+  }
+
+  has_only_their_names and has_only_their_items and has_only_their_thresholds
+}
+
 pub fn Catalog.of(trades: [Trade]) -> Catalog {
+  // A contradiction always stops the bill, and nothing else does. The error is at one of its lines.
+  claim succeeds == every trade in trades {
+    every other in trades { agree(trade, other) }
+  }
+
+  claim if fails Problem(problem) {
+    any trade in trades {
+      any other in trades { disagree_at(problem.place, trade, other) }
+    }
+  }
+
+  // The catalog says all that was declared, and nothing that wasn't.
+  claim if succeeds {
+    every trade in trades { result.has_all_of(trade) }
+  }
+
+  claim if succeeds { result.has_only(trades) }
+
   var catalog = Catalog {}
-  for trade in trades {
+  for at, trade in trades {
+    invariant every done in trades[..at] { catalog.has_all_of(done) }
+    invariant catalog.has_only(trades)
+
     _ = catalog.trade_names.get_or_insert(trade.name.key, trade.name.text)
     for item in trade.items { catalog.add_item(trade.name.key, item) }
     for threshold in trade.thresholds { catalog.add_threshold(trade.name.key, threshold) }
+    prove every item in trade.items { catalog.has_item(trade.name.key, item) }
+    prove every threshold in trade.thresholds { catalog.has_threshold(trade.name.key, threshold) }
+    prove catalog.has_all_of(trade)
+    prove every done in trades[..at] { catalog.has_all_of(done) }
   }
 
   catalog
