@@ -33,14 +33,50 @@ const number_chars = ascii_set("0123456789.,")
 // No unit has an x in its name, so the factors need no spaces between them.
 const times_signs = ascii_set("xX*")
 
+// The product of those factors that are counts, or else of those that aren't.
+spec fn product(factors: [Quantity], of_counts: Bool) -> Int {
+  last = factors.last() else return 1
+  earlier = product(factors[..factors.size - 1], of_counts)
+  if (last.kind is :count) == of_counts { earlier * last.ticks.value() } else { earlier }
+}
+
+spec fn dimensions(factors: [Quantity]) -> Int { factors.sum(factor => factor.kind.dimensions) }
+
+// Each count is in `times`, once, and never in the size. Each dimension is in the size, once.
+spec fn Measurement.is_product_of(self, factors: [Quantity]) -> Bool {
+  @times.value() == product(factors, of_counts: true)
+    and @size.ticks.value() == product(factors, of_counts: false)
+    and @size.kind.dimensions == dimensions(factors)
+}
+
 pub fn parse(text: Str) -> Measurement {
+  claim if succeeds {
+    parse_factors(text) returns factors and result.is_product_of(factors)
+  }
+
+  claim if parse_factors(text) returns factors { succeeds == (dimensions(factors) <= 3) }
+
+  // A count has no size of its own, so all of it is in `times`.
+  claim if succeeds and result.size.kind is :count { result.size.ticks.value() == 1 }
+
   var measurement = Measurement { times: Nat.from_u64(1), size: Quantity.one() }
-  plain = text.replace("×", "x")
-  for factor in plain.split_in(times_signs) {
-    measurement.multiply(parse_factor(unicode.trim(factor)))
+  factors = parse_factors(text)
+  for at, factor in factors {
+    invariant measurement.is_product_of(factors[..at])
+    invariant if measurement.size.kind is :count { measurement.size.ticks.value() == 1 }
+
+    prove dimensions(factors[at + 1..]) >= 0
+    prove dimensions(factors)
+      == dimensions(factors[..at]) + factor.kind.dimensions + dimensions(factors[at + 1..])
+    measurement.multiply(factor)
   }
 
   measurement
+}
+
+fn parse_factors(text: Str) -> List<Quantity> {
+  plain = text.replace("×", "x")
+  plain.split_in(times_signs).map(factor => parse_factor(unicode.trim(factor)))
 }
 
 fn Measurement.multiply(edit self, factor: Quantity) {
