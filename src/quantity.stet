@@ -54,9 +54,37 @@ pub fn Unit.from_symbol(symbol: Str) -> Unit? {
   Unit.all.first_where(unit => unit.symbol() == plain)
 }
 
+// The units by their legal definitions, which don't use the table above.
+spec fn ticks_in(unit: Unit) -> Int {
+  mm = 10 * big.power(10, max_places)
+  inch = 254 * big.power(10, max_places)
+  match unit {
+    :nr => 1
+    :mm => mm
+    :cm => 10 * mm
+    :m => 1000 * mm
+    :inch => inch
+    :ft => 12 * inch
+    :yd => 36 * inch
+    :mm2 => mm.power(2)
+    :cm2 => (10 * mm).power(2)
+    :m2 => (1000 * mm).power(2)
+    :in2 => inch.power(2)
+    :ft2 => (12 * inch).power(2)
+    :yd2 => (36 * inch).power(2)
+    :mm3 => mm.power(3)
+    :cm3 => (10 * mm).power(3)
+    :m3 => (1000 * mm).power(3)
+    :in3 => inch.power(3)
+    :ft3 => (12 * inch).power(3)
+    :yd3 => (36 * inch).power(3)
+  }
+}
+
 // The size of one of this unit.
 pub fn Unit.ticks(self) -> Nat {
   claim result.value() > 0
+  claim result.value() == ticks_in(self)
 
   side = Nat.from_u64(@side).mul(Nat.from_u64(ticks_per_tenth_mm))
   match @kind {
@@ -72,6 +100,15 @@ pub fn Quantity.one() -> Quantity { Quantity { kind: :count, ticks: Nat.from_u64
 
 // Reads a number such as 12, 2.75 or .5 as that many of `unit`. Counts are whole numbers.
 pub fn Quantity.read(number: Str, unit: Unit) -> Quantity? {
+  // Nothing is lost: 2.75 of a unit is exactly a hundredth of 275 of them.
+  claim if result is some(quantity) {
+    (before, after) = number.cut('.')
+    places = after else ""
+    quantity.kind == unit.kind
+      and quantity.ticks.value() * big.power(10, places.size)
+        == value_of_digits(before + places, 10) * ticks_in(unit)
+  }
+
   (whole, after_point) = number.cut('.')
   fraction = after_point else ""
   if number.ends_with(".") or fraction.size > max_places { return none }
@@ -80,9 +117,22 @@ pub fn Quantity.read(number: Str, unit: Unit) -> Quantity? {
   digits = try Nat.parse_decimal(whole + fraction)
   scaled = digits.mul(unit.ticks()).div_rem(power_of_ten(fraction.size))
     else panic("a power of ten isn't 0")
+
+  // So the panic below can't happen.
+  prove scaled.remainder.is_zero() by { tick_is_short_enough(digits.value(), unit, fraction.size) }
   if not scaled.remainder.is_zero() { panic("a tick is short enough for every decimal place") }
 
   Quantity { kind: unit.kind, ticks: scaled.quotient }
+}
+
+// Every number that a sheet can hold is a whole number of ticks.
+proof fn tick_is_short_enough(digits: Int, unit: Unit, places: Int) {
+  require digits >= 0 and 0 <= places <= if unit.kind is :count { 0 } else { max_places }
+  claim digits * ticks_in(unit) % big.power(10, places) == 0
+
+  divisor = big.power(10, places)
+  prove ticks_in(unit) % divisor == 0 by { cases places }
+  division_is_unique(digits * ticks_in(unit), divisor, digits * (ticks_in(unit) / divisor), 0)
 }
 
 // Returns none if the product would have more dimensions than a volume.
@@ -118,14 +168,53 @@ fn Unit.round(self, ticks: Integer) -> Integer {
     else panic("a unit's size isn't 0")
 }
 
+// The text is `amount` of the last of `places` decimal places, as "-0.05" is -5 at 2 places.
+spec fn spells(text: [u8], amount: Int, places: Int) -> Bool {
+  start = if amount < 0 { 1 } else { 0 }
+  point = if places == 0 { text.size } else { text.size - places - 1 }
+  0 <= places
+    and start < point
+    and (amount >= 0 or text[0] == '-')
+    and (places == 0 or text[point] == '.')
+    and is_number(text[start..point] + text[text.size - places..], amount.abs())
+}
+
+spec fn is_number(digits: [u8], number: Int) -> Bool {
+  every c in digits { '0' <= c <= '9' } and value_of_digits(digits, 10) == number
+}
+
 // Writes an amount as a number of this unit, without the unit's symbol.
 pub fn Unit.format(self, ticks: Integer) -> Text {
+  claim spells(result, @round(ticks).value(), @kind.places)
+
   rounded = @round(ticks)
   places = @kind.places
   sign = if rounded.negative { "-" } else { "" }
   digits = rounded.magnitude.decimal().pad_start(places + 1, '0')
+  proof padding_keeps_a_number(rounded.magnitude.value(), places + 1)
+  prove is_number(digits, rounded.value().abs())
   point = digits.size - places
+  prove digits.bytes[..point] + digits.bytes[point..] == digits.bytes
   if places == 0 { "{sign}{digits}" } else { "{sign}{digits[..point]}.{digits[point..]}" }
+}
+
+proof fn padding_keeps_a_number(number: Int, width: Int) {
+  require number >= 0
+  claim is_number(decimal(number).pad_start(width, '0'), number)
+
+  decimal_back(number)
+  zeros_add_nothing(width - decimal(number).char_count(), decimal(number))
+}
+
+proof fn zeros_add_nothing(count: Int, digits: [u8]) {
+  decreases digits.size + max(count, 0)
+  claim value_of_digits(repeated_byte('0', count) + digits, 10) == value_of_digits(digits, 10)
+
+  if digits.size > 0 {
+    zeros_add_nothing(count, digits[..digits.size - 1])
+  } else if count > 0 {
+    zeros_add_nothing(count - 1, [])
+  }
 }
 
 fn power_of_ten(exponent: Size) -> Nat { Nat.from_u64(10).pow(exponent) }
