@@ -7,6 +7,8 @@
 //       add Wall plaster: 4.2 m x 2.7 m  // a comment
 //       deduct Wall plaster: 900 mm x 2.1 m
 //     end
+part sheet_rules
+
 import big { Nat }
 import unicode
 import ./measurement { Measurement }
@@ -48,8 +50,26 @@ data Line { place: Place, keyword: Text, rest: Text }
 type Parser { sheet: Sheet = Sheet {}, open_groups: List<Group> = [] }
 
 pub fn parse(sheet_name: Str, contents: [u8]) -> Sheet {
+  // A line that can't be understood, or is out of place, is never skipped. Nothing else is refused.
+  claim succeeds == (split_lines(sheet_name, contents) returns lines and is_well_formed(lines))
+
+  // Each row is there once, in order, inside exactly the `repeat` lines that enclose it.
+  claim if succeeds {
+    split_lines(sheet_name, contents) returns lines
+      and outline_of(result.entries) == lines.flat_map(line => line.outline())
+  }
+
   var parser = Parser {}
-  for line in split_lines(sheet_name, contents) { parser.read_line(line) }
+  lines = split_lines(sheet_name, contents)
+  for at, line in lines {
+    invariant parser.outline() == lines[..at].flat_map(done => done.outline())
+    invariant parser.open_groups.size == depth_after(lines[..at]) <= max_nesting
+    invariant (parser.sheet.trades.size > 0) == has_trade(lines[..at])
+    invariant every done in 0..at { is_in_place(lines, done) }
+
+    parser.read_line(line)
+  }
+
   if parser.open_groups.last() is some(group) {
     fail Problem { place: group.place, message: "this repeat has no end" }
   }
@@ -58,6 +78,11 @@ pub fn parse(sheet_name: Str, contents: [u8]) -> Sheet {
 }
 
 fn Parser.read_line(edit self, line: Line) {
+  claim if succeeds { @outline() == (old self).outline() + line.outline() }
+  claim if old @open_groups.size <= max_nesting {
+    succeeds == line.may_follow(old @open_groups.size, old @sheet.trades.size > 0)
+  }
+
   match line.keyword {
     "trade" => @sheet.trades.push(Trade { name: line.name(line.rest) })
     "item" => {
@@ -89,6 +114,8 @@ fn Parser.read_line(edit self, line: Line) {
 }
 
 fn Parser.add_entry(edit self, take entry: Entry) {
+  claim @outline() == (old self).outline() + (old entry).outline()
+
   if edit @open_groups.last() is some(group) {
     group.entries.push(entry)
   } else {

@@ -1,0 +1,70 @@
+// What the lines of a sheet mean, for the claims in sheet.stet. None of this is built.
+part of sheet
+
+// An outline is the rows, with a mark where each group opens and closes. It can be read off the
+// lines, or off the entries, and only one nesting of the entries has a given outline.
+spec type Mark = row(Row) | open(Place, Nat) | close
+
+spec fn Line.outline(self) -> [Mark] {
+  if @keyword == "add" and @row(:add) returns row { return [:row(row)] }
+  if @keyword == "deduct" and @row(:deduct) returns row { return [:row(row)] }
+  if @keyword == "repeat" and @group() returns group { return [:open(@place, group.times)] }
+  if @keyword == "end" { [:close] } else { [] }
+}
+
+spec fn Entry.outline(self) -> [Mark] {
+  match self {
+    :row(row) => [:row(row)]
+    :group(group) => [:open(group.place, group.times)]
+      + group.entries.flat_map(inner => inner.outline())
+      + [:close]
+  }
+}
+
+spec fn outline_of(entries: [Entry]) -> [Mark] { entries.flat_map(entry => entry.outline()) }
+
+spec fn Group.open_outline(self) -> [Mark] { [:open(@place, @times)] + outline_of(@entries) }
+
+spec fn Parser.outline(self) -> [Mark] {
+  outline_of(@sheet.entries) + @open_groups.flat_map(group => group.open_outline())
+}
+
+// The line begins with a keyword, and the rest of it can be read as that keyword's.
+spec fn Line.is_understood(self) -> Bool {
+  match @keyword {
+    "trade" => @name(@rest) returns _
+    "item" => @item() returns _
+    "threshold" => @threshold() returns _
+    "add" => @row(:add) returns _
+    "deduct" => @row(:deduct) returns _
+    "repeat" => @group() returns _
+    "end" => @rest.is_empty()
+    else => false
+  }
+}
+
+// How many groups are open after these lines.
+spec fn depth_after(lines: [Line]) -> Int {
+  lines.count(line => line.keyword == "repeat") - lines.count(line => line.keyword == "end")
+}
+
+spec fn has_trade(lines: [Line]) -> Bool {
+  any line in lines { line.keyword == "trade" }
+}
+
+spec fn Line.may_follow(self, depth: Int, is_in_trade: Bool) -> Bool {
+  @is_understood() and match @keyword {
+    "item" | "threshold" => is_in_trade
+    "repeat" => depth < 100
+    "end" => depth > 0
+    else => true
+  }
+}
+
+spec fn is_in_place(lines: [Line], at: Int) -> Bool {
+  0 <= at < lines.size and lines[at].may_follow(depth_after(lines[..at]), has_trade(lines[..at]))
+}
+
+spec fn is_well_formed(lines: [Line]) -> Bool {
+  every at in 0..lines.size { is_in_place(lines, at) } and depth_after(lines) == 0
+}
