@@ -59,10 +59,16 @@ pub fn parse(sheet_name: Str, contents: [u8]) -> Sheet {
       and outline_of(result.entries) == lines.flat_map(line => line.outline())
   }
 
+  // Each item and threshold is there once, and belongs to the nearest trade above it.
+  claim if succeeds {
+    split_lines(sheet_name, contents) returns lines and result.declares_as(lines)
+  }
+
   var parser = Parser {}
   lines = split_lines(sheet_name, contents)
   for at, line in lines {
     invariant parser.outline() == lines[..at].flat_map(done => done.outline())
+    invariant parser.sheet.declares_as(lines[..at])
     invariant parser.open_groups.size == depth_after(lines[..at]) <= max_nesting
     invariant (parser.sheet.trades.size > 0) == has_trade(lines[..at])
     invariant every done in 0..at { is_in_place(lines, done) }
@@ -79,6 +85,13 @@ pub fn parse(sheet_name: Str, contents: [u8]) -> Sheet {
 
 fn Parser.read_line(edit self, line: Line) {
   claim if succeeds { @outline() == (old self).outline() + line.outline() }
+  claim if succeeds {
+    every of_items: Bool {
+      @sheet.declarations(of_items)
+        == (old @sheet).declarations(of_items) + line.declarations(of_items)
+    }
+  }
+
   claim if old @open_groups.size <= max_nesting {
     succeeds == line.may_follow(old @open_groups.size, old @sheet.trades.size > 0)
   }
@@ -170,6 +183,13 @@ fn Line.measurement(self, text: Str) -> Measurement {
 }
 
 fn Line.item(self) -> Item {
+  claim if succeeds {
+    @rest.cut_last(':').1 is some(symbol)
+      and Unit.from_symbol(symbol.trim()) == result.unit
+      and result.place == @place
+      and @names(result.name)
+  }
+
   (name, symbol) = @name_and_value("Wall plaster: m2")
   unit =
     Unit.from_symbol(symbol) else fail @problem(measurement.Mistake.unknown_unit(symbol).message())
@@ -178,11 +198,26 @@ fn Line.item(self) -> Item {
 }
 
 fn Line.threshold(self) -> Threshold {
+  // Unlike an opening's size, a threshold takes in its line's counts.
+  claim if succeeds {
+    measurement.parse(@rest) returns figures
+      and result.place == @place
+      and result.size.kind == figures.size.kind
+      and result.size.ticks.value() == figures.times.value() * figures.size.ticks.value()
+  }
+
   Measurement { times, size } = @measurement(@rest)
   Threshold { place: @place, size: Quantity { kind: size.kind, ticks: times.mul(size.ticks) } }
 }
 
 fn Line.row(self, action: Action) -> Row {
+  claim if succeeds {
+    @has_figures(Measurement { times: result.times, size: result.size })
+      and result.place == @place
+      and result.action == action
+      and @names(result.item)
+  }
+
   (item, figures) = @name_and_value("Wall plaster: 4.2 m x 2.7 m")
   Measurement { times, size } = @measurement(figures)
   Row { place: @place, action, item, times, size }
@@ -190,11 +225,17 @@ fn Line.row(self, action: Action) -> Row {
 
 // A group's name is only there for the reader.
 fn Line.group(self) -> Group {
+  claim if succeeds {
+    @has_figures(Measurement { times: result.times, size: Quantity.one() })
+      and result.place == @place
+  }
+
   (_, figures) = @name_and_value("Floors: 3")
   Measurement { times, size } = @measurement(figures)
   if size.kind is not :count {
     fail @problem("a repeat takes a count, not {size.kind.noun}")
   }
 
+  proof size.ticks.equals_by_value(Quantity.one().ticks)
   Group { place: @place, times }
 }

@@ -29,6 +29,37 @@ spec fn Parser.outline(self) -> [Mark] {
   outline_of(@sheet.entries) + @open_groups.flat_map(group => group.open_outline())
 }
 
+// The trades in order, each followed by its items, or else by its thresholds.
+spec type Declaration = trade(Name) | item(Item) | threshold(Threshold)
+
+spec fn Line.declarations(self, of_items: Bool) -> [Declaration] {
+  if @keyword == "trade" and @name(@rest) returns name { return [:trade(name)] }
+  if of_items and @keyword == "item" and @item() returns item { return [:item(item)] }
+  if not of_items and @keyword == "threshold" and @threshold() returns threshold {
+    return [:threshold(threshold)]
+  }
+
+  []
+}
+
+spec fn Trade.declarations(self, of_items: Bool) -> [Declaration] {
+  [Declaration.trade(@name)]
+    + if of_items {
+      @items.map(item => Declaration.item(item))
+    } else {
+      @thresholds.map(threshold => Declaration.threshold(threshold))
+    }
+}
+
+spec fn Sheet.declarations(self, of_items: Bool) -> [Declaration] {
+  @trades.flat_map(trade => trade.declarations(of_items))
+}
+
+spec fn Sheet.declares_as(self, lines: [Line]) -> Bool {
+  @declarations(of_items: true) == lines.flat_map(line => line.declarations(of_items: true))
+    and @declarations(of_items: false) == lines.flat_map(line => line.declarations(of_items: false))
+}
+
 // The line begins with a keyword, and the rest of it can be read as that keyword's.
 spec fn Line.is_understood(self) -> Bool {
   match @keyword {
@@ -67,4 +98,16 @@ spec fn is_in_place(lines: [Line], at: Int) -> Bool {
 
 spec fn is_well_formed(lines: [Line]) -> Bool {
   every at in 0..lines.size { is_in_place(lines, at) } and depth_after(lines) == 0
+}
+
+// The name is what stands before the line's last colon.
+spec fn Line.names(self, name: Name) -> Bool {
+  name.text == @rest.cut_last(':').0.trim() and name.key == unicode.name_key(name.text)
+}
+
+// The figures are what stands after it.
+spec fn Line.has_figures(self, figures: Measurement) -> Bool {
+  @rest.cut_last(':').1 is some(written)
+    and measurement.parse(written.trim()) returns parsed
+    and parsed == figures
 }
