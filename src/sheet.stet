@@ -137,12 +137,20 @@ fn Parser.add_entry(edit self, take entry: Entry) {
 }
 
 fn split_lines(sheet_name: Str, contents: [u8]) -> List<Line> {
-  var lines = List<Line>(), number = 0
-  for bytes in (contents.strip_prefix("\u{feff}") else contents).split('\n') {
-    number += 1
-    place = Place { sheet: sheet_name, line: number }
-    text = bytes.utf8() else fail Problem { place, message: "this line isn't UTF-8 text" }
+  // The file's lines are all there, once and in order, apart from those that say nothing.
+  claim if succeeds { are_lines_of(result, sheet_name, file_lines(contents)) }
 
+  // No comment can hide a row.
+  claim succeeds == every bytes in file_lines(contents) { is_one_line(bytes) }
+
+  var lines = List<Line>()
+  written = (contents.strip_prefix("\u{feff}") else contents).split('\n').list()
+  prove written == file_lines(contents)
+  for at, bytes in written {
+    invariant are_lines_of(lines, sheet_name, written[..at])
+
+    place = Place { sheet: sheet_name, line: at + 1 }
+    text = bytes.utf8() else fail Problem { place, message: "this line isn't UTF-8 text" }
     if unicode.trim(text).chars.any(is_line_break) {
       fail Problem { place, message: "lines have to end with LF or CR LF" }
     }
