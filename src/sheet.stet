@@ -59,6 +59,12 @@ pub fn parse(sheet_name: Str, contents: [u8]) -> Sheet {
       and outline_of(result.entries) == lines.flat_map(line => line.outline())
   }
 
+  // So its multipliers are those of the `repeat` lines above it that haven't yet ended.
+  claim if succeeds {
+    split_lines(sheet_name, contents) returns lines
+      and rows_of(result.entries, 1) == read_down(lines.flat_map(line => line.outline()), [])
+  }
+
   // Each item and threshold is there once, and belongs to the nearest trade above it.
   claim if succeeds {
     split_lines(sheet_name, contents) returns lines and result.declares_as(lines)
@@ -80,6 +86,7 @@ pub fn parse(sheet_name: Str, contents: [u8]) -> Sheet {
     fail Problem { place: group.place, message: "this repeat has no end" }
   }
 
+  proof entries_read_down(parser.sheet.entries, [], [])
   parser.sheet
 }
 

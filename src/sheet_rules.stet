@@ -66,6 +66,58 @@ spec fn Parser.outline(self) -> [Mark] {
   outline_of(@sheet.entries) + @open_groups.flat_map(group => group.open_outline())
 }
 
+// A row, with the product of the multipliers of the groups around it.
+pub spec data Repeated { row: Row, repeats: Int }
+
+pub spec fn Entry.rows(self, repeats: Int) -> [Repeated] {
+  match self {
+    :row(row) => [Repeated { row, repeats }]
+    :group(group) => group.entries.flat_map(inner => inner.rows(repeats * group.times.value()))
+  }
+}
+
+pub spec fn rows_of(entries: [Entry], repeats: Int) -> [Repeated] {
+  entries.flat_map(entry => entry.rows(repeats))
+}
+
+// Reads an outline from the top, as a person would, with no tree. `open` has the multipliers of the
+// `repeat` lines that haven't had their `end`, with the innermost first.
+spec fn read_down(marks: [Mark], open: [Int]) -> [Repeated] {
+  mark = marks.first() else return []
+  match mark {
+    :row(row) => [Repeated { row, repeats: product(open) }] + read_down(marks[1..], open)
+    :open(_, times) => read_down(marks[1..], [times.value()] + open)
+    :close => read_down(marks[1..], if open.is_empty() { [] } else { open[1..] })
+  }
+}
+
+spec fn product(numbers: [Int]) -> Int {
+  if numbers.is_empty() { 1 } else { product(numbers[1..]) * numbers[0] }
+}
+
+proof fn entry_reads_down(entry: Entry, open: [Int], rest: [Mark]) {
+  claim read_down(entry.outline() + rest, open) == entry.rows(product(open)) + read_down(rest, open)
+
+  if entry is :group(group) {
+    inside = [group.times.value()] + open
+    entries_read_down(group.entries, inside, [:close] + rest)
+    prove product(inside) == product(open) * group.times.value()
+    prove read_down([:close] + rest, inside) == read_down(rest, open)
+    prove (entry.outline() + rest)[1..] == outline_of(group.entries) + ([:close] + rest)
+  }
+}
+
+proof fn entries_read_down(entries: [Entry], open: [Int], rest: [Mark]) {
+  claim read_down(outline_of(entries) + rest, open)
+    == rows_of(entries, product(open)) + read_down(rest, open)
+
+  if entries.size > 0 {
+    last = entries[entries.size - 1]
+    entry_reads_down(last, open, rest)
+    entries_read_down(entries[..entries.size - 1], open, last.outline() + rest)
+  }
+}
+
 // The trades in order, each followed by its items, or else by its thresholds.
 spec type Declaration = trade(Name) | item(Item) | threshold(Threshold)
 
