@@ -1,7 +1,7 @@
 // Totals the rows. The spec functions say what a bill should hold, and the claims tie it to them.
 import big { Integer, Nat }
 import ./catalog { Catalog, Listing }
-import ./sheet { Entry, Item, Place, Problem, Row, Threshold, Trade }
+import ./sheet { Entry, Item, Place, Problem, Repeated, Row, Threshold, Trade, rows_of }
 
 // Each measured item's exact total, in ticks, by the key of its name.
 pub type Totals = Map<Text, Integer>
@@ -107,6 +107,29 @@ spec fn total_for(item: Text, totals: Totals) -> Int {
   if totals.get(item) is some(total) { total.value() } else { 0 }
 }
 
+spec fn Working.is_for(self, repeated: Repeated, catalog: Catalog) -> Bool {
+  row = repeated.row
+  one = amount_of_one(row, catalog)
+  @row == row
+    and is_billable(row, catalog)
+    and @times.value() == repeated.repeats * row.times.value()
+    and @amount.value() == @times.value() * one
+    and @effect
+      == if row.action is :add { :added } else if one < 0 { :deducted } else { :too_small }
+}
+
+spec fn are_workings_for(workings: [Working], rows: [Repeated], catalog: Catalog) -> Bool {
+  workings.size == rows.size and every at, working in workings { working.is_for(rows[at], catalog) }
+}
+
+// There's a total for just those items that have a working, and it's the sum of their amounts.
+spec fn adds_up(totals: Totals, workings: [Working]) -> Bool {
+  every item: Text {
+    total_for(item, totals) == worked_for(item, workings)
+      and totals.has(item) == any working in workings { working.row.item.key == item }
+  }
+}
+
 pub fn total(entries: [Entry], catalog: Catalog) -> Bill {
   // There's a bill exactly when every row may be billed, and otherwise the error is at a bad row.
   claim succeeds == every entry in entries { has_only_billable_rows(entry, catalog) }
@@ -120,6 +143,13 @@ pub fn total(entries: [Entry], catalog: Catalog) -> Bill {
       total_for(item, result.totals) == entries.sum(entry => amount_for(item, entry, catalog))
     }
   }
+
+  // The workings explain the totals: each row has one, in order, and they add up exactly.
+  claim if succeeds {
+    are_workings_for(result.workings, rows_of(entries, 1), catalog)
+  }
+
+  claim if succeeds { adds_up(result.totals, result.workings) }
 
   var workings = List<Working>()
   work_out(entries, Nat.from_u64(1), catalog, edit workings)
@@ -141,7 +171,22 @@ fn work_out(entries: [Entry], repeats: Nat, catalog: Catalog, edit workings: Lis
     }
   }
 
+  claim if succeeds {
+    (old workings).is_prefix_of(workings)
+      and are_workings_for(
+        workings[old workings.size..],
+        rows_of(entries, repeats.value()),
+        catalog,
+      )
+  }
+
   for at, entry in entries {
+    invariant (old workings).is_prefix_of(workings)
+    invariant are_workings_for(
+      workings[old workings.size..],
+      rows_of(entries[..at], repeats.value()),
+      catalog,
+    )
     invariant every item: Text {
       worked_for(item, workings)
         == worked_for(item, old workings)
@@ -162,6 +207,10 @@ fn work_out_row(row: Row, repeats: Nat, catalog: Catalog) -> Working {
     result.row == row
       and result.amount.value()
         == repeats.value() * (row.times.value() * amount_of_one(row, catalog))
+  }
+
+  claim if succeeds {
+    result.is_for(Repeated { row, repeats: repeats.value() }, catalog)
   }
 
   // An opening never adds to the bill, and small ones take nothing off, however many there are.
@@ -220,11 +269,11 @@ fn is_over_threshold(opening: Row, listing: Listing, catalog: Catalog) -> Bool {
 }
 
 fn add_up(workings: [Working]) -> Totals {
-  claim every item: Text { total_for(item, result) == worked_for(item, workings) }
+  claim adds_up(result, workings)
 
   var totals = Totals()
   for at, working in workings {
-    invariant every item: Text { total_for(item, totals) == worked_for(item, workings[..at]) }
+    invariant adds_up(totals, workings[..at])
 
     edit sum = totals.get_or_insert(working.row.item.key, Integer.from_int(0))
     sum = sum.add(working.amount)
