@@ -1,40 +1,147 @@
 // Lays out the bill for a terminal.
+import big { Integer }
 import unicode
-import ./bill { Bill, Working }
-import ./catalog { Catalog }
+import ./bill { Bill, Totals, Working }
+import ./catalog { Catalog, Listing }
 import ./quantity { Unit }
+import ./sheet { Item }
 
-// Trades and items come in the order that they were declared. Those with no rows are left out.
-pub fn bill_table(bill: Bill, catalog: Catalog, shows_workings: Bool) -> Text {
-  var lines_by_item = Map<Text, List<List<Text>>>()
-  if shows_workings {
-    for working in bill.workings {
-      key = working.row.item.key
-      lines_by_item.get_or_insert(key, []).push(working_line(working, catalog.items[key].item.unit))
-    }
-  }
+// A line of the bill, before it's put into words.
+type Line = blank | heading(Text) | total(Item, Integer) | working(read Working, Unit)
 
-  var lines_by_trade = Map<Text, List<List<Text>>>()
-  for key, listing in catalog.items {
-    total = bill.totals.get(key) else continue
-    item = listing.item
-    edit trade_lines = lines_by_trade.get_or_insert(listing.trade, [])
-    trade_lines.push(["  {item.name.text}", item.unit.format(total), item.unit.symbol()])
-    if lines_by_item.get(key) is some(working_lines) { trade_lines.extend(working_lines) }
-  }
+type NamedTrade = MapEntry<Text, Text>
+type ListedItem = MapEntry<Text, Listing>
 
-  var lines = List<List<Text>>()
-  for key, name in catalog.trade_names {
-    trade_lines = lines_by_trade.get(key) else continue
-    if not lines.is_empty() { lines.push([]) }
-    lines.push([name])
-    lines.extend(trade_lines)
-  }
-
-  unicode.format_table(lines, [:left, :right])
+spec fn working_lines(key: Text, unit: Unit, shown: [Working]) -> [Line] {
+  shown.flat_map(row => if row.row.item.key == key { [Line.working(row, unit)] } else { [] })
 }
 
-fn working_line(working: Working, unit: Unit) -> List<Text> {
+// A measured item has its own total, and then its own workings in its own unit.
+spec fn item_lines(listed: ListedItem, totals: Totals, shown: [Working]) -> [Line] {
+  item = listed.value.item
+  total = totals.get(listed.key) else return []
+  [Line.total(item, total)] + working_lines(listed.key, item.unit, shown)
+}
+
+spec fn trade_lines(trade: Text, items: [ListedItem], totals: Totals, shown: [Working]) -> [Line] {
+  items.flat_map(item => if item.value.trade == trade {
+    item_lines(item, totals, shown)
+  } else {
+    []
+  })
+}
+
+// A trade that has a measured item gets a blank line, its name and its items.
+spec fn section(trade: NamedTrade, catalog: Catalog, totals: Totals, shown: [Working]) -> [Line] {
+  items = trade_lines(trade.key, catalog.items.entry_list(), totals, shown)
+  if items.is_empty() { [] } else { [Line.blank, :heading(trade.value)] + items }
+}
+
+spec fn sections(
+  trades: [NamedTrade],
+  catalog: Catalog,
+  totals: Totals,
+  shown: [Working],
+) -> [Line] {
+  trades.flat_map(trade => section(trade, catalog, totals, shown))
+}
+
+// The first section has no blank line above it.
+spec fn is_layout_of(lines: [Line], all: [Line]) -> Bool {
+  all == if lines.is_empty() { [] } else { [Line.blank] + lines }
+}
+
+pub fn bill_table(bill: Bill, catalog: Catalog, shows_workings: Bool) -> Text {
+  shown = if shows_workings { bill.workings[..] } else { bill.workings[..0] }
+  lines = lay_out(catalog, bill.totals, shown)
+  unicode.format_table(lines.map(line => line.cells()), [:left, :right])
+}
+
+// Trades and items come in the order that they were declared. Those with no rows are left out.
+fn lay_out(catalog: Catalog, totals: Totals, shown: [Working]) -> List<Line> {
+  claim is_layout_of(result, sections(catalog.trade_names.entry_list(), catalog, totals, shown))
+
+  by_trade = lines_by_trade(catalog, totals, shown)
+  var lines = List<Line>()
+  spec trades = catalog.trade_names.entry_list()
+  for key, name in catalog.trade_names {
+    invariant is_layout_of(
+      lines,
+      sections(trades[..trades.size - _rest.size()], catalog, totals, shown),
+    )
+
+    items = by_trade.get(key) else continue
+    if not lines.is_empty() { lines.push(:blank) }
+    lines.push(:heading(name))
+    lines.extend(items)
+  }
+
+  lines
+}
+
+spec fn holds_lines(
+  by_trade: Map<Text, List<Line>>,
+  items: [ListedItem],
+  totals: Totals,
+  shown: [Working],
+) -> Bool {
+  every trade: Text {
+    expected = trade_lines(trade, items, totals, shown)
+    (by_trade.get(trade) else []) == expected and by_trade.has(trade) == (expected.size > 0)
+  }
+}
+
+fn lines_by_trade(catalog: Catalog, totals: Totals, shown: [Working]) -> Map<Text, List<Line>> {
+  claim holds_lines(result, catalog.items.entry_list(), totals, shown)
+
+  by_item = lines_by_item(catalog, shown)
+  var by_trade = Map<Text, List<Line>>()
+  spec items = catalog.items.entry_list()
+  for key, listing in catalog.items {
+    invariant holds_lines(by_trade, items[..items.size - _rest.size()], totals, shown)
+
+    total = totals.get(key) else continue
+    edit lines = by_trade.get_or_insert(listing.trade, [])
+    lines.push(:total(listing.item, total))
+    if by_item.get(key) is some(workings) { lines.extend(workings) }
+  }
+
+  by_trade
+}
+
+fn lines_by_item(catalog: Catalog, shown: [Working]) -> Map<Text, List<Line>> {
+  claim every key, listing in catalog.items {
+    (result.get(key) else []) == working_lines(key, listing.item.unit, shown)
+  }
+
+  var by_item = Map<Text, List<Line>>()
+  for at, working in shown {
+    invariant every key, listing in catalog.items {
+      (by_item.get(key) else []) == working_lines(key, listing.item.unit, shown[..at])
+    }
+
+    key = working.row.item.key
+    by_item.get_or_insert(key, []).push(:working(working, catalog.items[key].item.unit))
+  }
+
+  by_item
+}
+
+fn Line.cells(self) -> List<Text> {
+  // An item's figure is its own total, in the unit that's printed beside it.
+  claim if self is :total(item, total) {
+    result.size == 3 and result[1] == item.unit.format(total) and result[2] == item.unit.symbol()
+  }
+
+  match self {
+    :blank => []
+    :heading(name) => [name]
+    :total(item, total) => ["  {item.name.text}", item.unit.format(total), item.unit.symbol()]
+    :working(working, unit) => working_cells(working, unit)
+  }
+}
+
+fn working_cells(working: Working, unit: Unit) -> List<Text> {
   row = working.row
   figures = "{working.times} x {unit.format(row.size.ticks.to_integer())}"
   note = match working.effect {
