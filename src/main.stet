@@ -40,6 +40,15 @@ fn read_sheets(files: [cli.File]) -> Sheet {
 }
 
 fn run(options: Options) -> Text {
+  // The bill is worked out from all of the sheets that were read, and from nothing else.
+  claim if succeeds {
+    any read_sheets(_) returned takeoff {
+      Catalog.of(takeoff.trades) returns catalog
+        and bill.total(takeoff.entries, catalog) returns totalled
+        and result == report.bill_table(totalled, catalog, options.workings)
+    }
+  }
+
   takeoff = read_sheets(options.files)
   catalog = Catalog.of(takeoff.trades)
   totalled = bill.total(takeoff.entries, catalog)
@@ -53,6 +62,10 @@ fn report_error(exit_code: u8, message: Str) -> u8 {
 }
 
 fn main() -> u8 {
+  // A mistake stops the whole bill, and the exit code says so.
+  claim before io.with_stdout(_) { run returned _ }
+  claim if run failed _ { result != 0 }
+
   options = cli.read<Options>("takeoff") catch e { return cli.report(e) }
   output = run(options) catch failure {
     return match failure {

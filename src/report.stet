@@ -1,4 +1,6 @@
 // Lays out the bill for a terminal.
+part report_rules
+
 import big { Integer }
 import unicode
 import ./bill { Bill, Totals, Working }
@@ -9,49 +11,9 @@ import ./sheet { Item }
 // A line of the bill, before it's put into words.
 type Line = blank | heading(Text) | total(Item, Integer) | working(read Working, Unit)
 
-type NamedTrade = MapEntry<Text, Text>
-type ListedItem = MapEntry<Text, Listing>
-
-spec fn working_lines(key: Text, unit: Unit, shown: [Working]) -> [Line] {
-  shown.flat_map(row => if row.row.item.key == key { [Line.working(row, unit)] } else { [] })
-}
-
-// A measured item has its own total, and then its own workings in its own unit.
-spec fn item_lines(listed: ListedItem, totals: Totals, shown: [Working]) -> [Line] {
-  item = listed.value.item
-  total = totals.get(listed.key) else return []
-  [Line.total(item, total)] + working_lines(listed.key, item.unit, shown)
-}
-
-spec fn trade_lines(trade: Text, items: [ListedItem], totals: Totals, shown: [Working]) -> [Line] {
-  items.flat_map(item => if item.value.trade == trade {
-    item_lines(item, totals, shown)
-  } else {
-    []
-  })
-}
-
-// A trade that has a measured item gets a blank line, its name and its items.
-spec fn section(trade: NamedTrade, catalog: Catalog, totals: Totals, shown: [Working]) -> [Line] {
-  items = trade_lines(trade.key, catalog.items.entry_list(), totals, shown)
-  if items.is_empty() { [] } else { [Line.blank, :heading(trade.value)] + items }
-}
-
-spec fn sections(
-  trades: [NamedTrade],
-  catalog: Catalog,
-  totals: Totals,
-  shown: [Working],
-) -> [Line] {
-  trades.flat_map(trade => section(trade, catalog, totals, shown))
-}
-
-// The first section has no blank line above it.
-spec fn is_layout_of(lines: [Line], all: [Line]) -> Bool {
-  all == if lines.is_empty() { [] } else { [Line.blank] + lines }
-}
-
 pub fn bill_table(bill: Bill, catalog: Catalog, shows_workings: Bool) -> Text {
+  proved require can_list(catalog, bill.totals)
+
   shown = if shows_workings { bill.workings[..] } else { bill.workings[..0] }
   lines = lay_out(catalog, bill.totals, shown)
   unicode.format_table(lines.map(line => line.cells()), [:left, :right])
@@ -61,9 +23,17 @@ pub fn bill_table(bill: Bill, catalog: Catalog, shows_workings: Bool) -> Text {
 fn lay_out(catalog: Catalog, totals: Totals, shown: [Working]) -> List<Line> {
   claim is_layout_of(result, sections(catalog.trade_names.entry_list(), catalog, totals, shown))
 
+  // No measured item is left off the bill, or is on it twice.
+  claim if can_list(catalog, totals) {
+    every key: Text {
+      times_billed(key, result) == if totals.has(key) { 1 } else { 0 }
+    }
+  }
+
+  spec trades = catalog.trade_names.entry_list()
+  proof billed_once(catalog, totals, shown)
   by_trade = lines_by_trade(catalog, totals, shown)
   var lines = List<Line>()
-  spec trades = catalog.trade_names.entry_list()
   for key, name in catalog.trade_names {
     invariant is_layout_of(
       lines,
@@ -77,18 +47,6 @@ fn lay_out(catalog: Catalog, totals: Totals, shown: [Working]) -> List<Line> {
   }
 
   lines
-}
-
-spec fn holds_lines(
-  by_trade: Map<Text, List<Line>>,
-  items: [ListedItem],
-  totals: Totals,
-  shown: [Working],
-) -> Bool {
-  every trade: Text {
-    expected = trade_lines(trade, items, totals, shown)
-    (by_trade.get(trade) else []) == expected and by_trade.has(trade) == (expected.size > 0)
-  }
 }
 
 fn lines_by_trade(catalog: Catalog, totals: Totals, shown: [Working]) -> Map<Text, List<Line>> {
