@@ -20,10 +20,34 @@ data RepeatedSheet { name: Text }
 
 // Reads the sheets as one. Each is parsed alone, so a group or a trade can't run on into the next.
 fn read_sheets(files: [cli.File]) -> Sheet {
+  // There's one sheet for each file, and all of its rows and declarations are kept, once.
+  claim if succeeds {
+    sheet.parse.calls.size == max(files.size, 1)
+      and result.entries == sheet.parse.calls.flat_map(call => call.result?.entries else [])
+      and result.trades == sheet.parse.calls.flat_map(call => call.result?.trades else [])
+  }
+
+  claim if succeeds { sheet.parse never failed }
+  claim before sheet.parse(_, contents) {
+    if files.is_empty() {
+      last io.read_stdin returned input and input == contents
+    } else {
+      at = sheet.parse.calls.size
+      at < files.size
+        and last io.read(path, _) returned held
+        and path == files[at].path()
+        and held == contents
+    }
+  }
+
   if files.is_empty() { return sheet.parse("stdin", io.read_stdin()) }
 
   var combined = Sheet {}, files_by_contents = Map<List<u8>, List<cli.File>>()
-  for file in files {
+  for at, file in files {
+    invariant sheet.parse.calls.size == at
+    invariant combined.entries == sheet.parse.calls.flat_map(call => call.result?.entries else [])
+    invariant combined.trades == sheet.parse.calls.flat_map(call => call.result?.trades else [])
+
     contents = io.read(file.path())
     edit alike = files_by_contents.get_or_insert(contents, [])
     for earlier in alike {
@@ -65,6 +89,11 @@ fn main() -> u8 {
   // A mistake stops the whole bill, and the exit code says so.
   claim before io.with_stdout(_) { run returned _ }
   claim if run failed _ { result != 0 }
+
+  // With exit code 0, all of the bill was printed, and nothing else.
+  claim if result == 0 {
+    every run(_) returned output { io.printed() == output.bytes }
+  }
 
   options = cli.read<Options>("takeoff") catch e { return cli.report(e) }
   output = run(options) catch failure {
