@@ -9,7 +9,7 @@ import ./quantity { Unit }
 import ./sheet { Item }
 
 // A line of the bill, before it's put into words.
-type Line = blank | heading(Text) | total(Item, Integer) | working(read Working, Unit)
+type Line = blank | heading(Text) | total(read Item, read Integer) | working(read Working, Unit)
 
 pub fn bill_table(bill: Bill, catalog: Catalog, shows_workings: Bool) -> Text {
   proved require can_list(catalog, bill.totals)
