@@ -97,6 +97,20 @@ fn Measurement.multiply(edit self, factor: Quantity) {
 // Feet and inches are the only figures that may stand side by side. With any others, as in
 // "4 m 3 m", an x was probably left out.
 fn parse_factor(text: Str) -> Quantity {
+  // Two figures are only ever added if both are lengths, and none is left unread.
+  claim if succeeds and parse_figure(text) returns (head, _, tail) {
+    if tail.is_empty() {
+      result == head
+    } else {
+      parse_figure(tail) returns (next, _, unread)
+        and unread.is_empty()
+        and head.kind is :length
+        and next.kind is :length
+        and result.kind is :length
+        and result.ticks.value() == head.ticks.value() + next.ticks.value()
+    }
+  }
+
   (first, unit, rest) = parse_figure(text)
   if rest.is_empty() { return first }
 

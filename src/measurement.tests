@@ -24,6 +24,16 @@ test "a count is kept out of the size, wherever and however it's written" {
 expect parse("3") == measured(3, "1", :nr)
 expect parse("3 nr x 2") == measured(6, "1", :nr)
 
+test "of all pairs of units, only feet and then inches may stand side by side" {
+  (first, second) = (each(Unit.all), each(Unit.all))
+  text = "8 {first.symbol()} 6 {second.symbol()}"
+  if first is :ft and second is :inch {
+    expect parse(text) == measured(1, "102", :inch)
+  } else {
+    expect parse(text) fails :missing_times_sign(_)
+  }
+}
+
 test "mistakes are refused" {
   expect parse(each("", "4 m x", "x 4 m", "4 m xx 3 m")) fails :missing_number
   expect parse("-4 m") fails :bad_number("-4 m")
