@@ -35,6 +35,12 @@ test "only plain decimal numbers are read" {
   expect Quantity.read(number, :m) is none
 }
 
+test "a number may have 5,000 digits, and no more" {
+  nines = "9".repeat(5000)
+  expect converted(nines, :m, :m) == "{nines}.00"
+  expect Quantity.read(each("{nines}9", "{nines}.9"), :m) is none
+}
+
 expect Quantity.read("1.5", :nr) is none
 expect of(".5", :m) == of("0.50", :m)
 

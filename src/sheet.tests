@@ -24,6 +24,13 @@ test "a sheet has trades with their items, and rows" {
   expect row.times == Nat.from_u64(2) and row.size == Quantity.read("1.5", :m3)
 }
 
+test "a name may have a slash, and ignores the case and the form of an accent" {
+  sheet = parse("s", "trade A\nitem Béton C25/30: m3\nadd BE\u{301}TON c25/30: 1 m3 // pads")
+  item = sheet.trades[0].items[0]
+  [:row(row)] = sheet.entries else panic("there's one row")
+  expect item.name.text == "Béton C25/30" and row.item.key == item.name.key
+}
+
 test "a sheet that was saved on Windows reads the same" {
   expect parse("s", "\u{feff}trade A\r\n\r\nitem B: m\r\n") == parse("s", "trade A\n\nitem B: m")
 }

@@ -23,6 +23,11 @@ printf 'Concrete\n  Slab    2.700  m3\n' > expected
 expect_exit 0 "$PROGRAM" sheet
 diff expected out
 
+if [ -c /dev/full ]; then
+  expect_exit 3 sh -c '"$PROGRAM" sheet > /dev/full'
+  expect_text err 'the output is incomplete'
+fi
+
 # A link is the same sheet, and a copy is another one.
 cp sheet copy
 ln sheet hard_link
