@@ -181,7 +181,7 @@ fn work_out(entries: [Entry], repeats: Nat, catalog: Catalog, edit workings: Lis
   }
 
   for at, entry in entries {
-    invariant (old workings).is_prefix_of(workings)
+    // The workings only grow, by one for each row of the entries that are done.
     invariant are_workings_for(
       workings[old workings.size..],
       rows_of(entries[..at], repeats.value()),

@@ -98,6 +98,7 @@ pub fn Catalog.of(trades: [Trade]) -> Catalog {
 
   var catalog = Catalog {}
   for at, trade in trades {
+    // A first declaration is never replaced, so a later trade can't undo an earlier one.
     invariant every done in trades[..at] { catalog.has_all_of(done) }
     invariant catalog.has_only(trades)
 

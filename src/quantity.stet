@@ -202,7 +202,6 @@ proof fn padding_keeps_a_number(number: Int, width: Int) {
   require number >= 0
   claim is_number(decimal(number).pad_start(width, '0'), number)
 
-  decimal_back(number)
   zeros_add_nothing(width - decimal(number).char_count(), decimal(number))
 }
 

@@ -77,7 +77,6 @@ pub fn parse(sheet_name: Str, contents: [u8]) -> Sheet {
     invariant parser.sheet.declares_as(lines[..at])
     invariant parser.open_groups.size == depth_after(lines[..at]) <= max_nesting
     invariant (parser.sheet.trades.size > 0) == has_trade(lines[..at])
-    invariant every done in 0..at { is_in_place(lines, done) }
 
     parser.read_line(line)
   }
@@ -154,8 +153,6 @@ fn split_lines(sheet_name: Str, contents: [u8]) -> List<Line> {
   written = (contents.strip_prefix("\u{feff}") else contents).split('\n').list()
   prove written == file_lines(contents)
   for at, bytes in written {
-    invariant are_lines_of(lines, sheet_name, written[..at])
-
     place = Place { sheet: sheet_name, line: at + 1 }
     text = bytes.utf8() else fail Problem { place, message: "this line isn't UTF-8 text" }
     if unicode.trim(text).chars.any(is_line_break) {

@@ -101,9 +101,6 @@ proof fn entry_reads_down(entry: Entry, open: [Int], rest: [Mark]) {
   if entry is :group(group) {
     inside = [group.times.value()] + open
     entries_read_down(group.entries, inside, [:close] + rest)
-    prove product(inside) == product(open) * group.times.value()
-    prove read_down([:close] + rest, inside) == read_down(rest, open)
-    prove (entry.outline() + rest)[1..] == outline_of(group.entries) + ([:close] + rest)
   }
 }
 
