@@ -66,8 +66,9 @@ fn read_sheets(files: [cli.File]) -> Sheet {
 fn run(options: Options) -> Text {
   // The bill is worked out from all of the sheets that were read, and from nothing else.
   claim if succeeds {
-    any read_sheets(_) returned takeoff {
-      Catalog.of(takeoff.trades) returns catalog
+    any read_sheets(files) returned takeoff {
+      identical(files, options.files[..])
+        and Catalog.of(takeoff.trades) returns catalog
         and bill.total(takeoff.entries, catalog) returns totalled
         and result == report.bill_table(totalled, catalog, options.workings)
     }
@@ -86,6 +87,12 @@ fn report_error(exit_code: u8, message: Str) -> u8 {
 }
 
 fn main() -> u8 {
+  // Unless it asks for help or is wrong, the command line is run as it was given.
+  claim cli.read<Options> failed _ or run called
+  claim before run(given) {
+    any cli.read<Options>(_, _, _, _, _) returned read_options { read_options == given }
+  }
+
   // A mistake stops the whole bill, and the exit code says so.
   claim before io.with_stdout(_) { run returned _ }
   claim if run failed _ { result != 0 }
