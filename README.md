@@ -82,19 +82,54 @@ other number needs its unit, and may have up to 18 decimal places.
 
 ## What's proved, and what's tested
 
-Proved, for any rows, groups and declarations once they've been read (src/bill.stet):
+The proofs hold for every input, but say nothing of a run that panics or runs out of memory.
+
+**Reading a sheet** (src/sheet.stet)
+
+- Each line that has a word before its comment is read once, in order, with its own line number. No
+  other kind of line break can hide a row in a comment.
+- A sheet is accepted exactly when each line can be understood and is in its place: items and
+  thresholds below a trade, and each `repeat` with its `end`, at most 100 deep.
+- A row is inside exactly the `repeat` lines that enclose it, and has the product of their counts.
+  An item or a threshold belongs to the nearest trade above it.
+- That an error in reading points to the right line is only tested. So is which spellings of a name
+  are the same.
+
+**Figures** (src/measurement.stet, src/quantity.stet)
+
+- Each count on a row goes into its multiplier, and none into the size of an opening. The dimensions
+  multiply exactly, to the right kind of measure. Two figures are only added if both are lengths.
+- The units have their legal sizes, and a number that's accepted is converted with nothing lost.
+- A total is rounded to the nearest printable amount, and its digits spell that amount.
+- Splitting the text into numbers and units is only tested. That includes which numbers are
+  accepted, and that one with no unit is a count. So is how many places each kind is printed with.
+
+**Declarations** (src/catalog.stet)
+
+- They stop the bill exactly when two of them contradict each other, and the error is at one of
+  those. Otherwise they're all kept, and nothing else is.
+- That the first declaration sets the order and the spelling is only tested.
+
+**Totals** (src/bill.stet)
 
 - An item's exact total is its own additions less its own deductions, with each multiplier around a
   row applied exactly once.
-- An opening is deducted exactly when a single one is larger than its trade's threshold. Smaller
-  ones take nothing off, however many there are.
+- An opening is deducted exactly when a single one is larger than the threshold that was given for
+  its item's trade. Smaller ones take nothing off, however many there are.
 - Totalling stops exactly when a row names an undeclared item, is a different kind of measure from
   its item, or is a deduction with no threshold. The error has the sheet and line of such a row.
+- Each row has one working, with its whole multiplier and its effect. Before they're rounded, an
+  item's workings add up to its total.
 
-It's also proved that multiplying two dimensions gives the right kind and the exact product, and
-that a total is rounded to the nearest printable amount, given its unit's size (src/quantity.stet).
+**The bill** (src/report.stet, src/main.stet)
 
-Only tested: reading the sheets (their numbers, names, line numbers and nesting), collecting their
-declarations, the sizes of the units, and printing the bill and its workings. The whole command is
-compared on generated sheets with a model that writes out every copy of every row. That a number
-converts to the program's own unit with nothing left over is checked on every call.
+- Each measured item is laid out once, under its own trade, with its own total in its own unit. Its
+  workings, when they're shown, come below it and are given its unit.
+- The bill is worked out from all the rows and declarations of each file that's named. After a
+  mistake, none of it is printed and the exit code isn't 0. With code 0, all of it was printed.
+- Turning that layout into the table's text is only tested, apart from an item's figure and unit.
+  So are the warnings, the other exit codes, and refusing a file that's named twice.
+
+The whole command is also compared with a model that writes out every copy of every row
+(src/model.tests). Its generated sheets come in several files, with counts, imperial items, several
+items to a trade and bad lines, and are billed with and without `--workings`.
