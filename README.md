@@ -92,8 +92,8 @@ The proofs hold for every input, but say nothing of a run that panics or runs ou
   thresholds below a trade, and each `repeat` with its `end`, at most 100 deep.
 - A row is inside exactly the `repeat` lines that enclose it, and has the product of their counts.
   An item or a threshold belongs to the nearest trade above it.
-- That an error in reading points to the right line is only tested. So is which spellings of a name
-  are the same.
+- What a line has to look like to be understood is only tested. So are which spellings of a name are
+  the same, and that an error in reading points to the right line.
 
 **Figures** (src/measurement.stet, src/quantity.stet)
 
@@ -127,8 +127,8 @@ The proofs hold for every input, but say nothing of a run that panics or runs ou
   workings, when they're shown, come below it and are given its unit.
 - The bill is worked out from all the rows and declarations of each file that's named. After a
   mistake, none of it is printed and the exit code isn't 0. With code 0, all of it was printed.
-- Turning that layout into the table's text is only tested, apart from an item's figure and unit.
-  So are the warnings, the other exit codes, and refusing a file that's named twice.
+- Turning that layout into the table's text is only tested. So are the warnings, the other exit
+  codes, and refusing a file that's named twice.
 
 The whole command is also compared with a model that writes out every copy of every row
 (src/model.tests). Its generated sheets come in several files, with counts, imperial items, several
