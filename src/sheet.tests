@@ -77,6 +77,12 @@ test "a group has to be opened with a count, and closed once" {
   expect refusal("repeat A: 1.5\nend") == "s:1: '1.5' needs a unit, or else to be a whole number"
 }
 
+test "a second colon can't turn a repeat's count into part of its name" {
+  after_count = each("Rooms: 6", "x Rooms: 6", "add Doors: 6", "# drawn at 1:50")
+  expect refusal("repeat Floors: 3 {after_count}\nend")
+    == "s:1: a repeat has just one colon, as in 'repeat Floors and rooms: 3 x 6'"
+}
+
 test "groups nest 100 deep" {
   expect refusal("repeat A: 2\n".repeat(100) + "end\n".repeat(100)) == "accepted"
   expect refusal("repeat A: 2\n".repeat(101)) == "s:101: repeats can be nested at most 100 deep"
