@@ -237,6 +237,13 @@ fn Line.row(self, action: Action) -> Row {
 
 // A group's name is only there for the reader.
 fn Line.group(self) -> Group {
+  // Nothing that's written after a colon is passed over: all of it goes into the count.
+  claim if succeeds {
+    @rest.cut(':').1 is some(written)
+      and measurement.parse(written.trim()) returns count
+      and count.times == result.times
+  }
+
   claim if succeeds {
     @has_figures(Measurement { times: result.times, size: Quantity.one() })
       and result.place == @place
