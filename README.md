@@ -65,7 +65,7 @@ case and spacing.
 | `item NAME: UNIT` | Declares an item, and the unit that it's billed in. |
 | `add ITEM: FIGURES` | Adds to an item. |
 | `deduct ITEM: FIGURES` | Deducts an opening, if a single one is over the threshold. |
-| `repeat NAME: COUNT` … `end` | Multiplies all the rows between them. Groups nest up to 100 deep. |
+| `repeat NAME: COUNT` … `end` | Multiplies all the rows between them. Groups nest up to 100 deep. The name is only for the reader, so a number in it multiplies nothing, and it may have no colon. |
 
 Declarations hold for all the sheets, in any order, so they can be kept on a sheet of their own. A
 `repeat` around a declaration doesn't change it.

@@ -235,7 +235,8 @@ fn Line.row(self, action: Action) -> Row {
   Row { place: @place, action, item, times, size }
 }
 
-// A group's name is only there for the reader.
+// A group's name is only there for the reader. It may have no colon, since a count that was taken
+// for part of it would never be missed.
 fn Line.group(self) -> Group {
   // Nothing that's written after a colon is passed over: all of it goes into the count.
   claim if succeeds {
@@ -247,6 +248,10 @@ fn Line.group(self) -> Group {
   claim if succeeds {
     @has_figures(Measurement { times: result.times, size: Quantity.one() })
       and result.place == @place
+  }
+
+  if @rest.cut(':').1 is some(after_colon) and after_colon.has(':') {
+    fail @problem("a repeat has just one colon, as in 'repeat Floors and rooms: 3 x 6'")
   }
 
   (_, figures) = @name_and_value("Floors: 3")
