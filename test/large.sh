@@ -1,5 +1,5 @@
 #!/bin/sh
-# Runs the built program, $PROGRAM, on a long sheet, a wide one and a deep one.
+# Runs the built program, $PROGRAM, on a long sheet, a wide one, a deep one and many alike.
 set -eu
 
 # Compares the bill's last line, with its padding removed.
@@ -39,3 +39,15 @@ awk 'BEGIN {
   for (n = 0; n < 100; n++) print "end"
 }' >> deep
 expect_total deep 'Plaster 1267650600228229401496703205376.00 m2'
+
+# A copy of one sheet for each room. Comparing every pair of them would take many minutes.
+mkdir rooms
+awk 'BEGIN {
+  for (room = 0; room < 20000; room++) {
+    sheet = "rooms/" room
+    print "add Plaster: 1 m2" > sheet
+    close(sheet)
+  }
+}'
+timeout 60 "$PROGRAM" rules rooms/* > bill || { echo "rooms: failed or took a minute"; exit 1; }
+grep -q 'Plaster  *20000.00  m2$' bill

@@ -40,6 +40,15 @@ for link in hard_link soft_link; do
   test ! -s out
 done
 
+# It's still the same sheet if it's edited during the run. Here that's when the pipe is opened.
+mkfifo pipe
+{ echo '// checked' >> copy; } > pipe &
+editor=$!
+trap 'kill "$editor" 2> /dev/null || true' EXIT
+expect_exit 2 "$PROGRAM" copy pipe copy
+expect_text err 'copy is given twice'
+test ! -s out
+
 echo 'add Slab: 6 m x 3 m' >> sheet
 expect_exit 1 "$PROGRAM" sheet
 expect_text err 'sheet:4: this row is an area'
