@@ -18,6 +18,19 @@ Options is cli.Cli { files as "SHEET", workings as "-w --workings" }
 // Its rows would be counted twice, as after `takeoff rules.txt *.txt`.
 data RepeatedSheet { name: Text }
 
+// The device and inode of each file that has been looked up, whatever its name or its contents.
+spec fn identities() -> [(Int, Int)] {
+  io.stat.calls.flat_map(call => if call.result is some(some(stat)) {
+    [(stat.device, stat.inode)]
+  } else {
+    []
+  })
+}
+
+spec fn are_distinct(found: [(Int, Int)]) -> Bool {
+  every at, identity in found { not found[..at].has(identity) }
+}
+
 // Reads the sheets as one. Each is parsed alone, so a group or a trade can't run on into the next.
 fn read_sheets(files: [cli.File]) -> Sheet {
   // There's one sheet for each file, and all of its rows and declarations are kept, once.
@@ -25,6 +38,16 @@ fn read_sheets(files: [cli.File]) -> Sheet {
     sheet.parse.calls.size == max(files.size, 1)
       and result.entries == sheet.parse.calls.flat_map(call => call.result?.entries else [])
       and result.trades == sheet.parse.calls.flat_map(call => call.result?.trades else [])
+  }
+
+  // No file is counted twice, and one look at each is enough to know that.
+  claim if succeeds {
+    io.stat.calls.size == files.size and are_distinct(identities())
+  }
+
+  claim before io.stat(path) {
+    at = io.stat.calls.size
+    at < files.size and path == files[at].path()
   }
 
   claim if succeeds { sheet.parse never failed }
