@@ -31,7 +31,8 @@
 - Lines end with LF or CR LF. Any other line break between two words, even in a comment, stops the
   bill: a lone CR, a vertical tab, a form feed, U+0085, U+2028 or U+2029.
 - Only the first mistake that's found is reported.
-- A file that's named twice is refused, since its rows would count twice.
+- A file that's named twice, even through a link, is refused before any sheet is read, since its
+  rows would count twice. A copy is another sheet.
 - Only feet and inches may stand side by side, with a space after `ft`. Numbers have no sign and no
   commas, and at most 5,000 digits.
 - The figures in `--workings` are each rounded for display, so they may not add up to the last place.

@@ -127,8 +127,9 @@ The proofs hold for every input, but say nothing of a run that panics or runs ou
   workings, when they're shown, come below it and are given its unit.
 - The bill is worked out from all the rows and declarations of each file that's named. After a
   mistake, none of it is printed and the exit code isn't 0. With code 0, all of it was printed.
-- Turning that layout into the table's text is only tested. So are the warnings, the other exit
-  codes, and refusing a file that's named twice.
+- There's no bill if two names lead to the same file when the run begins.
+- Turning that layout into the table's text is only tested. So are the warnings and the other exit
+  codes.
 
 The whole command is also compared with a model that writes out every copy of every row
 (src/model.tests). Its generated sheets come in several files, with counts, imperial items, several

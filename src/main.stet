@@ -65,25 +65,36 @@ fn read_sheets(files: [cli.File]) -> Sheet {
 
   if files.is_empty() { return sheet.parse("stdin", io.read_stdin()) }
 
-  var combined = Sheet {}, files_by_contents = Map<List<u8>, List<cli.File>>()
+  refuse_repeats(files)
+  var combined = Sheet {}
   for at, file in files {
     invariant sheet.parse.calls.size == at
     invariant combined.entries == sheet.parse.calls.flat_map(call => call.result?.entries else [])
     invariant combined.trades == sheet.parse.calls.flat_map(call => call.result?.trades else [])
 
     contents = io.read(file.path())
-    edit alike = files_by_contents.get_or_insert(contents, [])
-    for earlier in alike {
-      if io.is_same_file(earlier.path(), file.path()) { fail RepeatedSheet { name: file.text() } }
-    }
-
-    alike.push(file)
     Sheet { trades, entries } = take sheet.parse(file.text(), contents)
     combined.trades.append(trades)
     combined.entries.append(entries)
   }
 
   combined
+}
+
+fn refuse_repeats(files: [cli.File]) {
+  claim if succeeds {
+    io.stat.calls.size == files.size and are_distinct(identities())
+  }
+
+  var seen = Set<(Int, Int)>()
+  for at, file in files {
+    invariant io.stat.calls.size == at
+    invariant are_distinct(identities())
+    invariant every identity in identities() { seen.has(identity) }
+
+    stat = io.stat(file.path()) else continue  // Reading it will say why it isn't there.
+    if not seen.add((stat.device, stat.inode)) { fail RepeatedSheet { name: file.text() } }
+  }
 }
 
 fn run(options: Options) -> Text {
