@@ -51,12 +51,13 @@ fn read_sheets(files: [cli.File]) -> Sheet {
   }
 
   claim if succeeds { sheet.parse never failed }
-  claim before sheet.parse(_, contents) {
+  claim before sheet.parse(name, contents) {
     if files.is_empty() {
-      last io.read_stdin returned input and input == contents
+      name == "stdin" and last io.read_stdin returned input and input == contents
     } else {
       at = sheet.parse.calls.size
       at < files.size
+        and name == files[at].text()
         and last io.read(path, _) returned held
         and path == files[at].path()
         and held == contents
@@ -86,11 +87,14 @@ fn refuse_repeats(files: [cli.File]) {
     io.stat.calls.size == files.size and are_distinct(identities())
   }
 
+  // Different files are never taken for one.
+  claim if fails RepeatedSheet(_) { not are_distinct(identities()) }
+
   var seen = Set<(Int, Int)>()
   for at, file in files {
     invariant io.stat.calls.size == at
     invariant are_distinct(identities())
-    invariant every identity in identities() { seen.has(identity) }
+    invariant every identity: (Int, Int) { seen.has(identity) == identities().has(identity) }
 
     stat = io.stat(file.path()) else continue  // Reading it will say why it isn't there.
     if not seen.add((stat.device, stat.inode)) { fail RepeatedSheet { name: file.text() } }
