@@ -75,7 +75,7 @@ number with no unit, or with `nr`, is a multiplier, and is never part of an open
 other number needs its unit, and may have up to 18 decimal places.
 
 **Units** are `mm`, `cm`, `m`, `in`, `ft` and `yd`, their squares (`m2` or `m²`) and cubes (`m3` or
-`m³`), and `nr` for a count. Units of the same kind mix freely.
+`m³`), and `nr` for a count, all in lower case. Units of the same kind mix freely.
 
 **Rounding.** All arithmetic is exact. A total is rounded once, with a half going away from zero, to
 2 places for a length or an area and 3 for a volume.

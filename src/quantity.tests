@@ -23,6 +23,12 @@ test "each unit of area or volume is the square or cube of its length" {
   expect of("1", cube).times(of("1", side)) is none
 }
 
+test "a unit's symbol is in lower case" {
+  unit = each(Unit.all)
+  expect Unit.from_symbol(unit.symbol()) == unit
+  expect Unit.from_symbol(unit.symbol().upper_ascii()) is none
+}
+
 test "the last decimal place is kept, in every unit" {
   unit = each(Unit.all)
   if unit.kind is :count { return }
