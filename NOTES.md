@@ -7,9 +7,15 @@
 - **What if a trade gives no threshold?** SPEC.md says that the user gives it, so a deduction that
   has none to be judged by stops the bill. Neither "deduct it" nor "leave it" is assumed.
 - **What does a threshold for a count mean?** `deduct Doors: 5` is five openings of one each, judged
-  before multiplying. So `threshold 0 nr` deducts them all, and any higher threshold deducts none.
+  before multiplying. So `threshold 0 nr` deducts them all, and any higher threshold deducts none,
+  which only `--workings` shows. A higher one could be refused instead.
 - **May an item's total be below zero?** A sheet of omissions could mean that, so it's printed, with
   a warning.
+- **May a name hold figures?** It may, as in `repeat Level 3 rooms: 6` or `trade 09: Finishes`.
+  So `repeat 3 floors of rooms: 6` multiplies by 6 alone, and a row that's typed on the end of a
+  `trade` line becomes part of its name and isn't billed. Neither gets a warning.
+- **Should a threshold take a multiplier?** It does, so `threshold 200 x 200 mm`, with a unit left
+  out, is a length of 40 m, and the trade deducts no shorter length. It could be refused instead.
 
 ## Rules that must always hold
 1. Every multiplier around a row applies to it exactly once, whether it adds or deducts.

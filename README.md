@@ -56,7 +56,7 @@ The exit code is 2 for a wrong command line or a sheet that can't be read, and 3
 ## Sheets
 
 A sheet is UTF-8 text. Indentation is only for the reader, and `//` begins a comment. Names ignore
-case and spacing.
+case, and how much space is between their words.
 
 | Line | What it does |
 |-|-|
@@ -102,7 +102,8 @@ The proofs hold for every input, but say nothing of a run that panics or runs ou
 - The units have their legal sizes, and a number that's accepted is converted with nothing lost.
 - A total is rounded to the nearest printable amount, and its digits spell that amount.
 - Splitting the text into numbers and units is only tested. That includes which numbers are
-  accepted, and that one with no unit is a count. So is how many places each kind is printed with.
+  accepted, which unit a symbol stands for, and that a number with no unit is a count. So is how
+  many places each kind is printed with.
 
 **Declarations** (src/catalog.stet)
 
@@ -127,9 +128,10 @@ The proofs hold for every input, but say nothing of a run that panics or runs ou
   workings, when they're shown, come below it and are given its unit.
 - The bill is worked out from all the rows and declarations of each file that's named. After a
   mistake, none of it is printed and the exit code isn't 0. With code 0, all of it was printed.
-- There's no bill if two names lead to the same file when the run begins.
-- Turning that layout into the table's text is only tested. So are the warnings and the other exit
-  codes.
+- There's no bill if two names lead to the same file when the run begins. Different files are never
+  taken for one.
+- It's only tested that the layout is given all the totals and workings, and that the table's text
+  matches it. So are the warnings and the other exit codes.
 
 The whole command is also compared with a model that writes out every copy of every row
 (src/model.tests). Its generated sheets come in several files, with counts, imperial items, several
