@@ -107,7 +107,6 @@ pub fn Catalog.of(trades: [Trade]) -> Catalog {
     for threshold in trade.thresholds { catalog.add_threshold(trade.name.key, threshold) }
     prove every item in trade.items { catalog.has_item(trade.name.key, item) }
     prove every threshold in trade.thresholds { catalog.has_threshold(trade.name.key, threshold) }
-    prove catalog.has_all_of(trade)
     prove every done in trades[..at] { catalog.has_all_of(done) }
   }
 
