@@ -1,19 +1,9 @@
 # Notes
 
 ## Open questions
-- **Should a void in an item that's measured by volume be judged by its face area?** Some methods
-  of measurement do that for brickwork. SPEC.md says "its own size", so it's judged by its volume,
-  and a trade has one threshold for each of length, area, volume and count.
-- **What if a trade gives no threshold?** SPEC.md says that the user gives it, so a deduction that
-  has none to be judged by stops the bill. Neither "deduct it" nor "leave it" is assumed.
 - **What does a threshold for a count mean?** `deduct Doors: 5` is five openings of one each, judged
   before multiplying. So `threshold 0 nr` deducts them all, and any higher threshold deducts none,
   which only `--workings` shows. A higher one could be refused instead.
-- **May an item's total be below zero?** A sheet of omissions could mean that, so it's printed, with
-  a warning.
-- **May a name hold figures?** It may, as in `repeat Level 3 rooms: 6` or `trade 09: Finishes`.
-  So `repeat 3 floors of rooms: 6` multiplies by 6 alone, and a row that's typed on the end of a
-  `trade` line becomes part of its name and isn't billed. Neither gets a warning.
 - **Should a threshold take a multiplier?** It does, so `threshold 200 x 200 mm`, with a unit left
   out, is a length of 40 m, and the trade deducts no shorter length. It could be refused instead.
 
@@ -28,8 +18,12 @@
 5. Nothing is lost to rounding on the way. A total is rounded once, when it's printed.
 
 ## Other rules
+- A void in an item that's measured by volume is judged by its volume, and not by its face area.
+- A deduction stops the bill if its trade has no threshold of its kind.
+- A total below zero is printed, with a warning.
 - An item's name is unique across all trades. A declaration may be repeated, but one that gives an
   item another trade or unit, or a trade another threshold, stops the bill.
+- Names match by Unicode's default rules for case, so Turkish ı and İ don't pair with I and i.
 - Trades and items are billed in the order of their first declaration, with that spelling. An item
   with no rows is left out, and so is a trade with no such items.
 - A multiplier may be 0. The rows that it covers are still checked, and their items are still listed.

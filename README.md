@@ -56,16 +56,17 @@ The exit code is 2 for a wrong command line or a sheet that can't be read, and 3
 ## Sheets
 
 A sheet is UTF-8 text. Indentation is only for the reader, and `//` begins a comment. Names ignore
-case, and how much space is between their words.
+case, and how much space is between their words. A name may hold figures, which measure and multiply
+nothing, so `repeat 3 floors of rooms: 6` multiplies by 6 alone.
 
 | Line | What it does |
 |-|-|
-| `trade NAME` | Begins a trade. The thresholds and items below it on that sheet are its own. |
+| `trade NAME` | Begins a trade, whose name is all the rest of the line, up to any comment. The thresholds and items below it on that sheet are its own. |
 | `threshold FIGURES` | The trade deducts only openings that are larger than this. It may have one each for lengths, areas, volumes and counts, and needs one for each kind that it deducts. Zero, as in `0 m2` or `0 nr`, deducts everything. All its figures multiply, so `2 x 0.25 m2` is `0.5 m2`. |
 | `item NAME: UNIT` | Declares an item, and the unit that it's billed in. |
 | `add ITEM: FIGURES` | Adds to an item. |
 | `deduct ITEM: FIGURES` | Deducts an opening, if a single one is over the threshold. |
-| `repeat NAME: COUNT` … `end` | Multiplies all the rows between them. Groups nest up to 100 deep. The name is only for the reader, so a number in it multiplies nothing, and it may have no colon. |
+| `repeat NAME: COUNT` … `end` | Multiplies all the rows between them. Groups nest up to 100 deep. The name is only for the reader, and may have no colon. |
 
 Declarations hold for all the sheets, in any order, so they can be kept on a sheet of their own. A
 `repeat` around a declaration doesn't change it.

@@ -69,6 +69,10 @@ test "a group that's repeated no times adds nothing, but its rows are still chec
   expect billed("repeat A: 0\nadd Pads: 1 m\nend").starts_with("s:2: this row is a length")
 }
 
+test "figures in a name measure and multiply nothing" {
+  expect billed("repeat 3 floors of 4 m x 3 m rooms: 6\nadd Pads: 1\nend") == "pads 6"
+}
+
 test "multipliers can't overflow" {
   expect billed("repeat A: 1000\n".repeat(100) + "add Pads: 1\n" + "end\n".repeat(100))
     == "pads 1" + "000".repeat(100)
@@ -133,6 +137,22 @@ test "a counted opening is one thing, so a threshold of 1 nr or more deducts non
   takeoff = sheet.parse("s", "trade A\nitem B: nr\nthreshold {threshold} nr\ndeduct B: 5")
   expect total(takeoff.entries, Catalog.of(takeoff.trades)).totals["b"]
     == Integer.from_int(if threshold == 0 { -5 } else { 0 })
+}
+
+test "a void is judged by its volume, and not by its face area" {
+  takeoff = sheet.parse(
+    "s",
+    """
+      trade Masonry
+      threshold 0.5 m2
+      threshold 0.25 m3
+      item Wall: m3
+      deduct Wall: 1 m x 2 m x 100 mm
+      deduct Wall: 700 mm x 700 mm x 700 mm
+      """,
+  )
+  workings = total(takeoff.entries, Catalog.of(takeoff.trades)).workings
+  expect workings.map(working => working.effect) == [:too_small, :deducted]
 }
 
 test "a deduction of the wrong kind stops the bill, even if it's too small to count" {

@@ -31,6 +31,12 @@ test "a name may have a slash, and ignores the case and the form of an accent" {
   expect item.name.text == "Béton C25/30" and row.item.key == item.name.key
 }
 
+test "a trade's name is all the rest of its line, up to any comment" {
+  sheet = parse("s", "trade 09: Finishes add Doors: 2 // by others")
+  expect sheet.trades.map(trade => trade.name.text) == ["09: Finishes add Doors: 2"]
+  expect sheet.entries.is_empty()
+}
+
 test "a sheet that was saved on Windows reads the same" {
   expect parse("s", "\u{feff}trade A\r\n\r\nitem B: m\r\n") == parse("s", "trade A\n\nitem B: m")
 }
