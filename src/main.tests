@@ -73,6 +73,58 @@ test "a row of the wrong kind stops the bill, and none of it is printed" with sc
   })
 }
 
+test "a threshold with a unit left out stops the bill at its line" with scenarios {
+  with_tool(() => {
+    message = "a threshold takes no multiplier; give each figure a unit of length, area or volume"
+    write_file(
+      "a.txt",
+      """
+        trade Joinery
+        threshold 200 x 200 mm
+        item Skirting: m
+        add Skirting: 20 m
+        deduct Skirting: 900 mm
+        """,
+    )
+    expect run_command("a.txt") == CommandResult { exit_code: 1, stderr: "a.txt:2: {message}\n" }
+
+    write_file(
+      "a.txt",
+      """
+        trade Plastering
+        item Wall plaster: m2
+        threshold 0.5 m2 x 1 nr
+        add Wall plaster: 4 m x 3 m
+        """,
+    )
+    expect run_command("a.txt") == CommandResult { exit_code: 1, stderr: "a.txt:3: {message}\n" }
+  })
+}
+
+test "a threshold's dimensions multiply, and rows and repeats keep their counts" with scenarios {
+  with_tool(() => {
+    write_file(
+      "a.txt",
+      """
+        trade Joinery
+        threshold 200 mm x 200 mm
+        threshold 0
+        item Panelling: m2
+        item Doors: nr
+        repeat Level 3 rooms: 2
+        add Panelling: 4 m x 3 m
+        deduct Panelling: 20 x 200 mm x 200 mm
+        deduct Panelling: 2 x 250 mm x 200 mm
+        add Doors: 20
+        deduct Doors: 5
+        end
+        """,
+    )
+    expect run_command("a.txt")
+      == CommandResult { stdout: "Joinery\n  Panelling  23.80  m2\n  Doors         30  nr\n" }
+  })
+}
+
 test "a total below zero is printed, with a warning" with scenarios {
   with_tool(() => {
     omission = "trade Paint\nthreshold 0 m2\nitem Walls: m2\ndeduct Walls: 2 m2\n"
