@@ -49,6 +49,19 @@ spec fn Measurement.is_product_of(self, factors: [Quantity]) -> Bool {
     and @size.kind.dimensions == dimensions(factors)
 }
 
+// The size is just what the text's figures give, and no multiplier is among them. A count is only
+// ever written alone.
+pub spec fn is_written_size(size: Quantity, text: Str) -> Bool {
+  parse_factors(text) returns factors
+    and if size.kind is :count {
+      factors.size == 1 and factors[0] == size
+    } else {
+      every factor in factors { factor.kind is not :count }
+        and size.ticks.value() == product(factors, of_counts: false)
+        and size.kind.dimensions == dimensions(factors)
+    }
+}
+
 pub fn parse(text: Str) -> Measurement {
   claim if succeeds {
     parse_factors(text) returns factors and result.is_product_of(factors)

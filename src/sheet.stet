@@ -210,12 +210,8 @@ fn Line.item(self) -> Item {
 }
 
 fn Line.threshold(self) -> Threshold {
-  // Unlike an opening's size, a threshold takes in its line's counts.
   claim if succeeds {
-    measurement.parse(@rest) returns figures
-      and result.place == @place
-      and result.size.kind == figures.size.kind
-      and result.size.ticks.value() == figures.times.value() * figures.size.ticks.value()
+    measurement.is_written_size(result.size, @rest) and result.place == @place
   }
 
   Measurement { times, size } = @measurement(@rest)
