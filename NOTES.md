@@ -4,8 +4,6 @@
 - **What does a threshold for a count mean?** `deduct Doors: 5` is five openings of one each, judged
   before multiplying. So `threshold 0 nr` deducts them all, and any higher threshold deducts none,
   which only `--workings` shows. A higher one could be refused instead.
-- **Should a threshold take a multiplier?** It does, so `threshold 200 x 200 mm`, with a unit left
-  out, is a length of 40 m, and the trade deducts no shorter length. It could be refused instead.
 
 ## Rules that must always hold
 1. Every multiplier around a row applies to it exactly once, whether it adds or deducts.
@@ -16,6 +14,8 @@
 4. Every row counts toward the item that it names, and no other. A line that can't be understood
    stops the bill, and is never skipped.
 5. Nothing is lost to rounding on the way. A total is rounded once, when it's printed.
+6. A threshold that's accepted is exactly the size that its dimensions give. No multiplier ever goes
+   into one.
 
 ## Other rules
 - A void in an item that's measured by volume is judged by its volume, and not by its face area.

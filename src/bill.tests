@@ -121,11 +121,11 @@ fn left_under(thresholds: Str, opening: Str) -> Text {
   catalog.items["b"].item.unit.format(total(takeoff.entries, catalog).totals["b"])
 }
 
-test "a threshold is the product of all its figures, and no repeat multiplies it" {
+test "a threshold is the product of its dimensions, and no repeat multiplies it" {
   half_a_square_metre = each(
-    "threshold 2 x 0.25 m2",
-    "threshold 0.25 m x 4 nr x 0.5 m",
-    "threshold 5 x 0.05 m2 x 2",
+    "threshold 0.5 m2",
+    "threshold 2 m x 0.25 m",
+    "threshold 625 mm x 80 cm",
     "repeat Floors: 3\nthreshold 0.5 m2\nend",
   )
   expect left_under(half_a_square_metre, "0.5 m2") == "100.00"

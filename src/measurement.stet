@@ -13,6 +13,7 @@ pub type Mistake =
   | unknown_unit(Text)
   | missing_times_sign(Text)
   | too_many_dimensions
+  | multiplier_in_threshold
 
 pub fn Mistake.message(self) -> Text {
   match self {
@@ -25,6 +26,8 @@ pub fn Mistake.message(self) -> Text {
       "'{text}' isn't a unit; use mm, cm, m, in, ft or yd, alone or with 2 or 3 after it, or nr"
     :missing_times_sign(text) => "'{text}' needs an x between its figures"
     :too_many_dimensions => "these dimensions multiply to more than a volume"
+    :multiplier_in_threshold =>
+      "a threshold takes no multiplier; give each figure a unit of length, area or volume"
   }
 }
 
@@ -72,8 +75,24 @@ pub fn parse(text: Str) -> Measurement {
   // A count has no size of its own, so all of it is in `times`.
   claim if succeeds and result.size.kind is :count { result.size.ticks.value() == 1 }
 
-  var measurement = Measurement { times: Nat.from_u64(1), size: Quantity.one() }
+  Measurement.of(parse_factors(text))
+}
+
+// A threshold is the size of one opening, so it takes no multiplier.
+pub fn parse_threshold(text: Str) -> Quantity {
   factors = parse_factors(text)
+  if factors is [only] { return only }
+  if factors.any(factor => factor.kind is :count) { fail Mistake.multiplier_in_threshold }
+
+  Measurement.of(factors).size
+}
+
+fn Measurement.of(factors: [Quantity]) -> Measurement {
+  claim succeeds == (dimensions(factors) <= 3)
+  claim if succeeds { result.is_product_of(factors) }
+  claim if succeeds and result.size.kind is :count { result.size.ticks.value() == 1 }
+
+  var measurement = Measurement { times: Nat.from_u64(1), size: Quantity.one() }
   for at, factor in factors {
     invariant measurement.is_product_of(factors[..at])
     invariant if measurement.size.kind is :count { measurement.size.ticks.value() == 1 }

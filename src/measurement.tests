@@ -34,6 +34,26 @@ test "of all pairs of units, only feet and then inches may stand side by side" {
   }
 }
 
+test "a threshold is the size that its dimensions give" {
+  expect parse_threshold("200 mm x 200 mm") == Quantity.read("0.04", :m2)
+  expect parse_threshold("0 m x 200 mm") == Quantity.read("0", :m2)
+  expect parse_threshold("8 ft 6 in") == Quantity.read("102", :inch)
+  expect parse_threshold("1 ft 6 in x 2 ft x 1 yd") == Quantity.read("9", :ft3)
+  expect parse_threshold("1 m2 x 1 m2") fails :too_many_dimensions
+}
+
+test "a threshold takes no multiplier, wherever and however it's written" {
+  count = each("0", "1", "2", "0 nr", "1 nr", "4 nr")
+  text = each(
+    "{count} x 0.25 m2",
+    "0.25 m × {count} × 0.5 m",
+    "1 m3*{count}",
+    "5 x 0.05 m2 x {count}",
+    "1 m2 x 1 m2 x {count}",
+  )
+  expect parse_threshold(text) fails :multiplier_in_threshold
+}
+
 test "mistakes are refused" {
   expect parse(each("", "4 m x", "x 4 m", "4 m xx 3 m")) fails :missing_number
   expect parse("-4 m") fails :bad_number("-4 m")

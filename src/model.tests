@@ -31,7 +31,7 @@ table threshold_of(trade: Trade, sides: Size) -> (Str, Int) {
   :joinery    | 0 => ("0 nr", 0)
   :joinery    | _ => ("20 in", 5080)
   :plastering | 1 => ("205 mm", 2050)
-  :plastering | _ => ("2 x 0.25 m2", 50_000_000)
+  :plastering | _ => ("2 m x 0.25 m", 50_000_000)
   :painting   | _ => ("2500 cm2", 25_000_000)
   :groundwork | _ => ("0.125 m3", 125_000_000_000)
 }
@@ -209,6 +209,7 @@ table Mistake     | line: Str                    | message: Str {
   no_threshold    | "deduct cuts: 1 m"           | "the trade of 'cuts' has no threshold"
   no_keyword      | "plaster: 1 m2"              | "a line begins with"
   no_unit         | "add plaster: 4.2 x 2.7 m"   | "'4.2' needs a unit"
+  multiplier      | "threshold 200 x 200 mm"     | "a threshold takes no multiplier"
   hidden_row      | "// hall\radd plaster: 1 m2" | "lines have to end with LF or CR LF"
 }
 
@@ -216,6 +217,7 @@ test "one bad line stops the bill, wherever it is" (before: Steps, mistake: Mist
     with scenarios {
   var model = Model { sheets: [["trade sawing", "item cuts: m"]] }
   for step in before { model.follow(step) }
+  if mistake.line.starts_with("threshold") { _ = model.write("trade glazing") }
   place = model.write(mistake.line)
   for step in after { model.follow(step) }
   model.finish()

@@ -214,8 +214,8 @@ fn Line.threshold(self) -> Threshold {
     measurement.is_written_size(result.size, @rest) and result.place == @place
   }
 
-  Measurement { times, size } = @measurement(@rest)
-  Threshold { place: @place, size: Quantity { kind: size.kind, ticks: times.mul(size.ticks) } }
+  size = measurement.parse_threshold(@rest) catch mistake { fail @problem(mistake.message()) }
+  Threshold { place: @place, size }
 }
 
 fn Line.row(self, action: Action) -> Row {
