@@ -101,6 +101,24 @@ test "a threshold with a unit left out stops the bill at its line" with scenario
   })
 }
 
+test "a count threshold above zero stops the bill, even with nothing to deduct" with scenarios {
+  with_tool(() => {
+    message =
+      "a size needs its unit, as in 'threshold 1 m2'; the only count threshold is 'threshold 0 nr'"
+    write_file(
+      "a.txt",
+      "trade Joinery\nitem Doors: nr\nthreshold 1 nr\nadd Doors: 20\ndeduct Doors: 5\n",
+    )
+    expect run_command("a.txt") == CommandResult { exit_code: 1, stderr: "a.txt:3: {message}\n" }
+
+    write_file(
+      "a.txt",
+      "trade Joinery\nitem Doors: nr\nadd Doors: 20\ntrade Painting\nthreshold 1\n",
+    )
+    expect run_command("a.txt") == CommandResult { exit_code: 1, stderr: "a.txt:5: {message}\n" }
+  })
+}
+
 test "a threshold's dimensions multiply, and rows and repeats keep their counts" with scenarios {
   with_tool(() => {
     write_file(
