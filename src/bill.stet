@@ -151,6 +151,15 @@ pub fn total(entries: [Entry], catalog: Catalog) -> Bill {
 
   claim if succeeds { adds_up(result.totals, result.workings) }
 
+  // A counted deduction is never ignored. If there's a bill, all of it was taken off.
+  claim if succeeds {
+    every working in result.workings {
+      if working.row.action is :deduct and working.row.size.kind is :count {
+        working.effect is :deducted and working.amount.value() == -working.times.value()
+      }
+    }
+  }
+
   var workings = List<Working>()
   work_out(entries, Nat.from_u64(1), catalog, edit workings)
   Bill { totals: add_up(workings), workings }

@@ -26,13 +26,24 @@ pub data Problem { place: Place, message: Text }
 pub data Name { text: Text, key: Text }
 
 pub data Item { place: Place, name: Name, unit: Unit }
-pub data Threshold { place: Place, size: Quantity }
+
+pub type Threshold { pub readonly place: Place, pub readonly size: Quantity }
+  // A counted opening is one thing, so it could never be over any other count.
+  claim if @size.kind is :count { @size.ticks.value() == 0 }
+
 pub data Trade { name: Name, items: List<Item> = [], thresholds: List<Threshold> = [] }
 
 pub type Action = add | deduct
 
 // `size` is that of a single thing, and `times` is how many of them the row itself counts.
-pub data Row { place: Place, action: Action, item: Name, times: Nat, size: Quantity }
+pub type Row {
+  pub readonly place: Place,
+  pub readonly action: Action,
+  pub readonly item: Name,
+  pub readonly times: Nat,
+  pub readonly size: Quantity,
+}
+  claim if @size.kind is :count { @size.ticks.value() == 1 }
 
 // `place` is the line that opens the group.
 pub data Group { place: Place, times: Nat, entries: List<Entry> = [] }
