@@ -1,9 +1,7 @@
 # Notes
 
 ## Open questions
-- **What does a threshold for a count mean?** `deduct Doors: 5` is five openings of one each, judged
-  before multiplying. So `threshold 0 nr` deducts them all, and any higher threshold deducts none,
-  which only `--workings` shows. A higher one could be refused instead.
+None.
 
 ## Rules that must always hold
 1. Every multiplier around a row applies to it exactly once, whether it adds or deducts.
@@ -14,8 +12,9 @@
 4. Every row counts toward the item that it names, and no other. A line that can't be understood
    stops the bill, and is never skipped.
 5. Nothing is lost to rounding on the way. A total is rounded once, when it's printed.
-6. A threshold that's accepted is exactly the size that its dimensions give. No multiplier ever goes
-   into one.
+6. A threshold that's accepted is exactly the size that its dimensions give, or a count of zero. No
+   multiplier ever goes into one.
+7. A counted deduction is either taken off in full or stops the bill. It's never ignored.
 
 ## Other rules
 - A void in an item that's measured by volume is judged by its volume, and not by its face area.

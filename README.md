@@ -62,7 +62,7 @@ nothing, so `repeat 3 floors of rooms: 6` multiplies by 6 alone.
 | Line | What it does |
 |-|-|
 | `trade NAME` | Begins a trade, whose name is all the rest of the line, up to any comment. The thresholds and items below it on that sheet are its own. |
-| `threshold FIGURES` | The trade deducts only openings that are larger than this. It may have one each for lengths, areas, volumes and counts, and needs one for each kind that it deducts. Zero, as in `0 m2` or `0 nr`, deducts everything. It's the size of one opening, so it takes no multiplier: `200 mm x 200 mm` is `0.04 m2`, and `200 x 200 mm` or `2 x 0.25 m2` stops the bill. |
+| `threshold FIGURES` | The trade deducts only openings that are larger than this. It may have one each for lengths, areas, volumes and counts, and needs one for each kind that it deducts. Zero, as in `0 m2` or `0 nr`, deducts everything. It's the size of one opening, so it takes no multiplier: `200 mm x 200 mm` is `0.04 m2`, and `200 x 200 mm` or `2 x 0.25 m2` stops the bill. So does any count but zero. |
 | `item NAME: UNIT` | Declares an item, and the unit that it's billed in. |
 | `add ITEM: FIGURES` | Adds to an item. |
 | `deduct ITEM: FIGURES` | Deducts an opening, if a single one is over the threshold. |

@@ -132,11 +132,18 @@ test "a threshold is the product of its dimensions, and no repeat multiplies it"
   expect left_under(half_a_square_metre, "0.51 m2") == "99.49"
 }
 
-test "a counted opening is one thing, so a threshold of 1 nr or more deducts none" {
+test "a counted deduction is taken off in full, or stops the bill" {
   threshold = each(0..3)
-  takeoff = sheet.parse("s", "trade A\nitem B: nr\nthreshold {threshold} nr\ndeduct B: 5")
-  expect total(takeoff.entries, Catalog.of(takeoff.trades)).totals["b"]
-    == Integer.from_int(if threshold == 0 { -5 } else { 0 })
+  expect billed("repeat A: 3\ndeduct Doors: 5\nend") == "doors -15"
+  expect billed("deduct Pads: 5").starts_with("s:1: the trade of 'Pads' has no threshold")
+
+  text = "trade A\nitem B: nr\nthreshold {threshold} nr\ndeduct B: 5"
+  if threshold == 0 {
+    takeoff = sheet.parse("s", text)
+    expect total(takeoff.entries, Catalog.of(takeoff.trades)).totals["b"] == Integer.from_int(-5)
+  } else {
+    expect sheet.parse("s", text) fails Problem { place: Place { sheet: "s", line: 3 }, .. }
+  }
 }
 
 test "a void is judged by its volume, and not by its face area" {

@@ -7,11 +7,13 @@ import ./sheet { Item, Place, Problem, Threshold, Trade }
 pub data Listing { trade: Text, item: Item }
 
 // Each map is keyed by a name's key, and is in the order of first declaration.
-pub data Catalog {
-  trade_names: Map<Text, Text> = Map(),
-  items: Map<Text, Listing> = Map(),
-  thresholds: Map<(Text, Kind), Threshold> = Map(),  // A trade has one for each kind of measure.
+pub type Catalog {
+  pub readonly trade_names: Map<Text, Text> = Map(),
+  pub readonly items: Map<Text, Listing> = Map(),
+  pub readonly thresholds: Map<(Text, Kind), Threshold> = Map(),
 }
+  // A trade has one threshold for each kind of measure, which is of that kind.
+  claim every key, threshold in @thresholds { threshold.size.kind == key.1 }
 
 // `other` gives this item, which `trade` declared, another trade or unit.
 spec fn contradicts_item(other: Trade, trade: Text, item: Item) -> Bool {

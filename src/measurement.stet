@@ -14,6 +14,7 @@ pub type Mistake =
   | missing_times_sign(Text)
   | too_many_dimensions
   | multiplier_in_threshold
+  | count_as_threshold
 
 pub fn Mistake.message(self) -> Text {
   match self {
@@ -28,6 +29,8 @@ pub fn Mistake.message(self) -> Text {
     :too_many_dimensions => "these dimensions multiply to more than a volume"
     :multiplier_in_threshold =>
       "a threshold takes no multiplier; give each figure a unit of length, area or volume"
+    :count_as_threshold =>
+      "a size needs its unit, as in 'threshold 1 m2'; the only count threshold is 'threshold 0 nr'"
   }
 }
 
@@ -78,11 +81,22 @@ pub fn parse(text: Str) -> Measurement {
   Measurement.of(parse_factors(text))
 }
 
-// A threshold is the size of one opening, so it takes no multiplier.
+// A threshold is the size of one opening, so it takes no multiplier. It may also be a count of
+// zero.
 pub fn parse_threshold(text: Str) -> Quantity {
+  // Figures that can be read are accepted just if they're dimensions that make a size, or one zero.
+  claim if parse_factors(text) returns factors {
+    is_size = every factor in factors { factor.kind is not :count } and dimensions(factors) <= 3
+    is_zero = factors.size == 1 and factors[0].kind is :count and factors[0].ticks.value() == 0
+    succeeds == (is_size or is_zero)
+  }
+
   factors = parse_factors(text)
-  if factors is [only] { return only }
-  if factors.any(factor => factor.kind is :count) { fail Mistake.multiplier_in_threshold }
+  if factors is [only] and only.ticks.is_zero() { return only }
+
+  counts = factors.count(factor => factor.kind is :count)
+  if counts == factors.size { fail Mistake.count_as_threshold }
+  if counts > 0 { fail Mistake.multiplier_in_threshold }
 
   Measurement.of(factors).size
 }

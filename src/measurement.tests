@@ -54,6 +54,12 @@ test "a threshold takes no multiplier, wherever and however it's written" {
   expect parse_threshold(text) fails :multiplier_in_threshold
 }
 
+test "the only count threshold is a zero that stands alone" {
+  expect parse_threshold(each("0", "0 nr", "00nr")) == Quantity.read("0", :nr)
+  text = each("1", "1 nr", "5 nr", "18446744073709551616", "200 x 200", "0 x 5", "0 nr x 0 nr")
+  expect parse_threshold(text) fails :count_as_threshold
+}
+
 test "mistakes are refused" {
   expect parse(each("", "4 m x", "x 4 m", "4 m xx 3 m")) fails :missing_number
   expect parse("-4 m") fails :bad_number("-4 m")

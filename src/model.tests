@@ -210,6 +210,7 @@ table Mistake     | line: Str                    | message: Str {
   no_keyword      | "plaster: 1 m2"              | "a line begins with"
   no_unit         | "add plaster: 4.2 x 2.7 m"   | "'4.2' needs a unit"
   multiplier      | "threshold 200 x 200 mm"     | "a threshold takes no multiplier"
+  count_threshold | "threshold 1 nr"             | "a size needs its unit"
   hidden_row      | "// hall\radd plaster: 1 m2" | "lines have to end with LF or CR LF"
 }
 
