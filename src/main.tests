@@ -166,6 +166,25 @@ test "sheets share their declarations, in any order" with scenarios {
   })
 }
 
+test "sheets that each begin with a byte-order mark may be joined" with scenarios {
+  with_tool(() => {
+    joined = "\u{feff}trade Joinery\r\nthreshold 0 m\r\nitem Skirting: m\r\n"
+      + "\u{feff}add Skirting: 20 m\r\n"
+      + "\u{feff}// doorways\r\n"
+      + "\u{feff}\r\ndeduct Skirting: 900 mm\r\n"
+    expect run_command("", input: joined)
+      == CommandResult { stdout: "Joinery\n  Skirting  19.10  m\n" }
+
+    with_mistake = "\u{feff}trade Joinery\nitem Skirting: m\n"
+      + "\u{feff}// first floor\n"
+      + "\u{feff}add Skirting: 20 m\nadd Skirting: 4 m x 3 m\n"
+    expect run_command("", input: with_mistake) == CommandResult {
+      exit_code: 1,
+      stderr: "stdin:5: this row is an area, but 'Skirting' is a length in m (declared at stdin:2)\n",
+    }
+  })
+}
+
 test "a group or a trade ends with its sheet" with scenarios {
   with_tool(() => {
     write_file("open", "repeat Floors: 2")
