@@ -41,6 +41,25 @@ test "a sheet that was saved on Windows reads the same" {
   expect parse("s", "\u{feff}trade A\r\n\r\nitem B: m\r\n") == parse("s", "trade A\n\nitem B: m")
 }
 
+test "a byte-order mark changes nothing at the start of any line" {
+  lines = [
+    "trade A", "  threshold 0 m", "item B: m", "", "// hall", "repeat C: 2", "add B: 1 m", "end",
+  ]
+  line_end = each("\n", "\r\n")
+  var marked = List<Text>()
+  for line in lines { marked.push(each("", "\u{feff}") + line) }
+  expect parse("s", marked.join(line_end)) == parse("s", lines.join("\n"))
+}
+
+test "a byte-order mark anywhere else is an ordinary character" {
+  above = each("", "trade A\n")
+  line =
+    each("\u{feff}\u{feff}add B: 1", " \u{feff}add B: 1", "add\u{feff} B: 1", "\u{feff}\u{feff}")
+  expect refusal(above + line).contains("a line begins with")
+  expect refusal("{above}add B: 1 m\u{feff}").contains("isn't a unit")
+  expect parse("s", "trade \u{feff}A").trades[0].name.text == "\u{feff}A"
+}
+
 test refusal {
   ""                          => "accepted"
   "threshold 1 m2"            => "s:1: a threshold needs a trade above it"

@@ -1,8 +1,10 @@
 // What the lines of a sheet mean, for the claims in sheet.stet. None of this is built.
 part of sheet
 
+// One byte-order mark at the start of a line is no part of it.
 spec fn file_lines(contents: [u8]) -> [List<u8>] {
-  (contents.strip_prefix("\u{feff}") else contents).parts('\n')
+  contents.parts('\n')
+    .map(line => if line.starts_with([0xef, 0xbb, 0xbf]) { line[3..] } else { line })
 }
 
 // It's text, and has none of Unicode's mandatory line breaks, except in the space around it.
