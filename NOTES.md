@@ -29,6 +29,7 @@ None.
 - A group has to end on the sheet where it began.
 - Lines end with LF or CR LF. Any other line break between two words, even in a comment, stops the
   bill: a lone CR, a vertical tab, a form feed, U+0085, U+2028 or U+2029.
+- A second byte-order mark, or one that isn't at the start of a line, is an ordinary character.
 - Only the first mistake that's found is reported.
 - A file that's named twice, even through a link, is refused before any sheet is read, since its
   rows would count twice. A copy is another sheet.

@@ -55,9 +55,10 @@ The exit code is 2 for a wrong command line or a sheet that can't be read, and 3
 
 ## Sheets
 
-A sheet is UTF-8 text. Indentation is only for the reader, and `//` begins a comment. Names ignore
-case, and how much space is between their words. A name may hold figures, which measure and multiply
-nothing, so `repeat 3 floors of rooms: 6` multiplies by 6 alone.
+A sheet is UTF-8 text. One byte-order mark at the start of any line is ignored, so sheets that end
+with a line break can be joined. Indentation is only for the reader, and `//` begins a comment.
+Names ignore case, and how much space is between their words. A name may hold figures, which measure
+and multiply nothing, so `repeat 3 floors of rooms: 6` multiplies by 6 alone.
 
 | Line | What it does |
 |-|-|

@@ -161,7 +161,7 @@ fn split_lines(sheet_name: Str, contents: [u8]) -> List<Line> {
   claim succeeds == every bytes in file_lines(contents) { is_one_line(bytes) }
 
   var lines = List<Line>()
-  written = (contents.strip_prefix("\u{feff}") else contents).split('\n').list()
+  written = contents.split('\n').list().map(bytes => without_byte_order_mark(bytes))
   prove written == file_lines(contents)
   for at, bytes in written {
     place = Place { sheet: sheet_name, line: at + 1 }
@@ -177,6 +177,9 @@ fn split_lines(sheet_name: Str, contents: [u8]) -> List<Line> {
 
   lines
 }
+
+// Any line may begin with one, since sheets that each have their own may have been joined.
+fn without_byte_order_mark(line: [u8]) -> [u8] { line.strip_prefix("\u{feff}") else line }
 
 // An editor or a terminal may begin a new line at one of these, and a comment would then hide the
 // rows after it.
