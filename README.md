@@ -89,7 +89,8 @@ The proofs hold for every input, but say nothing of a run that panics or runs ou
 **Reading a sheet** (src/sheet.stet)
 
 - Each line that has a word before its comment is read once, in order, with its own line number. No
-  other kind of line break can hide a row in a comment.
+  other kind of line break can hide a row in a comment. One byte-order mark at its start is dropped
+  first.
 - A sheet is accepted exactly when each line can be understood and is in its place: items and
   thresholds below a trade, and each `repeat` with its `end`, at most 100 deep.
 - A row is inside exactly the `repeat` lines that enclose it, and has the product of their counts.
@@ -101,6 +102,9 @@ The proofs hold for every input, but say nothing of a run that panics or runs ou
 
 - Each count on a row goes into its multiplier, and none into the size of an opening. The dimensions
   multiply exactly, to the right kind of measure. Two figures are only added if both are lengths.
+- A threshold that's accepted is exactly the size that its dimensions give, with no multiplier among
+  them, or a lone count of zero. All such figures are accepted, up to a volume. Which message a
+  refused one gets is only tested.
 - The units have their legal sizes, and a number that's accepted is converted with nothing lost.
 - A total is rounded to the nearest printable amount, and its digits spell that amount.
 - Splitting the text into numbers and units is only tested. That includes which numbers are
@@ -119,6 +123,7 @@ The proofs hold for every input, but say nothing of a run that panics or runs ou
   row applied exactly once.
 - An opening is deducted exactly when a single one is larger than the threshold that was given for
   its item's trade. Smaller ones take nothing off, however many there are.
+- A counted deduction is taken off in full, or else there's no bill.
 - Totalling stops exactly when a row names an undeclared item, is a different kind of measure from
   its item, or is a deduction with no threshold. The error has the sheet and line of such a row.
 - Each row has one working, with its whole multiplier and its effect. Before they're rounded, an

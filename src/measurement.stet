@@ -81,8 +81,7 @@ pub fn parse(text: Str) -> Measurement {
   Measurement.of(parse_factors(text))
 }
 
-// A threshold is the size of one opening, so it takes no multiplier. It may also be a count of
-// zero.
+// A threshold is the size of one opening, which takes no multiplier, or else a count of zero.
 pub fn parse_threshold(text: Str) -> Quantity {
   // Figures that can be read are accepted just if they're dimensions that make a size, or one zero.
   claim if parse_factors(text) returns factors {

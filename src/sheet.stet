@@ -43,6 +43,7 @@ pub type Row {
   pub readonly times: Nat,
   pub readonly size: Quantity,
 }
+  // Counted things have no size of their own, so the whole count is in `times`.
   claim if @size.kind is :count { @size.ticks.value() == 1 }
 
 // `place` is the line that opens the group.
@@ -224,6 +225,7 @@ fn Line.item(self) -> Item {
 }
 
 fn Line.threshold(self) -> Threshold {
+  claim succeeds == (measurement.parse_threshold(@rest) returns _)
   claim if succeeds {
     measurement.is_written_size(result.size, @rest) and result.place == @place
   }
