@@ -110,7 +110,6 @@ fn Measurement.of(factors: [Quantity]) -> Measurement {
     invariant measurement.is_product_of(factors[..at])
     invariant if measurement.size.kind is :count { measurement.size.ticks.value() == 1 }
 
-    prove dimensions(factors[at + 1..]) >= 0
     prove dimensions(factors)
       == dimensions(factors[..at]) + factor.kind.dimensions + dimensions(factors[at + 1..])
     measurement.multiply(factor)
