@@ -1,7 +1,11 @@
 # Notes
 
 ## Open questions
-None.
+1. Does a chain "of up to 100" count its names, or the steps between them? It's taken as names, so
+   100 are accepted, and the bill stops at the `let` that makes 101.
+2. In a deduction, may a count be added inside a term that's taken away, as in
+   `(10 m - (2 x 215 mm + 1 m))`, or be taken away twice, as in `(3 m - (2 m - 2 x 215 mm))`? Both
+   are accepted. No sum ends below zero, so such a term can never make the opening larger.
 
 ## Rules that must always hold
 1. Every multiplier around a row applies to it exactly once, whether it adds or deducts.
@@ -15,6 +19,10 @@ None.
 6. A threshold that's accepted is exactly the size that its dimensions give, or a count of zero. No
    multiplier ever goes into one.
 7. A counted deduction is either taken off in full or stops the bill. It's never ignored.
+8. Within the limits on names and brackets, a name gives just the bill that its figures would,
+   written out in round brackets in its place.
+9. A multiplier enters an opening's size only within a term that's taken away.
+10. A sum is exact, and never mixes kinds of measure.
 
 ## Other rules
 - A void in an item that's measured by volume is judged by its volume, and not by its face area.
@@ -30,7 +38,13 @@ None.
 - Lines end with LF or CR LF. Any other line break between two words, even in a comment, stops the
   bill: a lone CR, a vertical tab, a form feed, U+0085, U+2028 or U+2029.
 - A second byte-order mark, or one that isn't at the start of a line, is an ordinary character.
-- Only the first mistake that's found is reported.
+- Only the first mistake that's found is reported. Any sheet may give a name, so all the sheets are
+  read as text first, then their `let` lines are worked out, and then their other lines.
+- A second `let` of a name stops the bill even if its figures are the same.
+- A count of 0 or 1 is still a count, in a threshold or in a deduction's sum. `(0)` is a lone zero,
+  and so is a name for `0`, but `(0 + 0)` and `(1 - 1)` aren't.
+- A sum that ends below zero stops the bill even inside another sum, or when it's multiplied by 0.
+- `//` begins a comment even inside square brackets, so no name can hold it.
 - A file that's named twice, even through a link, is refused before any sheet is read, since its
   rows would count twice. A copy is another sheet.
 - Only feet and inches may stand side by side, with a space after `ft`. Numbers have no sign and no
