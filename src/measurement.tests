@@ -73,3 +73,25 @@ test "mistakes are refused" {
   expect parse("8 ft 6 in 2 in") fails :missing_times_sign("8 ft 6 in 2 in")
   expect parse("1 m2 x 1 m2") fails :too_many_dimensions
 }
+
+test "brackets with no sum in them change nothing" {
+  text = each("(20 x 200 mm) x 200 mm", "( 20 )x(200mm×(200 mm))", "((4 x 0.04 m2) x 5)")
+  expect parse(text) == measured(20, "0.04", :m2)
+  expect parse_threshold("(200 mm x (200 mm))") == Quantity.read("0.04", :m2)
+  expect parse_threshold("((0))") == Quantity.read("0", :nr)
+  expect parse_threshold("(2 x 200 mm) x 200 mm") fails :multiplier_in_threshold
+  expect parse_threshold("(0 x 5)") fails :count_as_threshold
+}
+
+test "brackets come in pairs, and no x may be left out beside one" {
+  expect parse(each("(4 m", "4 m)", "((4 m) x 2", "(4 m))")) fails :unpaired_bracket
+  expect parse(each("()", "(", ")", "(4 m x)", "(x 4 m)")) fails :missing_number
+  text = each("2 (4 m)", "(2) 4 m", "(2)(4 m)", "(4) m", "(8 ft) 6 in", "(2 (4 m))")
+  expect parse(text) fails :missing_times_sign(_)
+}
+
+test "brackets nest 100 deep" {
+  deepest = "(".repeat(100) + "2" + ")".repeat(100)
+  expect parse("{deepest} x {deepest}") == measured(4, "1", :nr)
+  expect parse("({deepest})") fails :brackets_too_deep
+}

@@ -1,0 +1,105 @@
+// Splits the figures on a line into factors, without working anything out.
+part of measurement
+
+// Figures are a list of these, which are multiplied together.
+type Factor = figure(Quantity) | brackets(List<Factor>)
+
+const max_bracket_depth = 100
+
+const number_chars = ascii_set("0123456789.,")
+
+// No unit has an x in its name, so the factors need no spaces between them.
+fn is_times_sign(c: Char) -> Bool { c is 'x' | 'X' | '*' | '×' }
+
+fn ends_a_figure(c: Char) -> Bool { is_times_sign(c) or c is '(' | ')' }
+
+fn parse_factors(text: Str) -> List<Factor> {
+  var input = scan.new(text)
+  factors = read_factors(edit input, depth: 0)
+  if not input.is_at_end() { fail unexpected(input) }
+
+  factors
+}
+
+// `depth` is how many round brackets are open.
+fn read_factors(edit input: Scanner, depth: Int) -> List<Factor> {
+  var factors = List<Factor>()
+  loop {
+    skip_spaces(edit input)
+    factors.push(read_factor(edit input, depth))
+    skip_spaces(edit input)
+    if not (input.peek() is some(c) and is_times_sign(c)) { return factors }
+    _ = input.next()
+  }
+}
+
+fn read_factor(edit input: Scanner, depth: Int) -> Factor {
+  if input.eat("(") {
+    if depth == max_bracket_depth { fail Mistake.brackets_too_deep }
+    factors = read_factors(edit input, depth + 1)
+    if not input.eat(")") { fail unexpected(input) }
+    return :brackets(factors)
+  }
+
+  :figure(parse_factor(unicode.trim(input.eat_chars_while(c => not ends_a_figure(c)))))
+}
+
+fn skip_spaces(edit input: Scanner) { _ = input.eat_chars_while(c => c.is_space()) }
+
+// What's wrong when a factor is followed by something that can't come next.
+fn unexpected(input: Scanner) -> Mistake {
+  match input.peek() {
+    none | some(')') => :unpaired_bracket
+    else => :missing_times_sign(input.text)
+  }
+}
+
+// Feet and inches are the only figures that may stand side by side. With any others, as in
+// "4 m 3 m", an x was probably left out.
+fn parse_factor(text: Str) -> Quantity {
+  // Two figures are only ever added if both are lengths, and none is left unread.
+  claim if succeeds and parse_figure(text) returns (head, _, tail) {
+    if tail.is_empty() {
+      result == head
+    } else {
+      parse_figure(tail) returns (next, _, unread)
+        and unread.is_empty()
+        and head.kind is :length
+        and next.kind is :length
+        and result.kind is :length
+        and result.ticks.value() == head.ticks.value() + next.ticks.value()
+    }
+  }
+
+  (first, unit, rest) = parse_figure(text)
+  if rest.is_empty() { return first }
+
+  (second, second_unit, extra) = parse_figure(rest)
+  if unit is not :ft or second_unit is not :inch or not extra.is_empty() {
+    fail Mistake.missing_times_sign(text)
+  }
+
+  Quantity { kind: :length, ticks: first.ticks.add(second.ticks) }
+}
+
+// Reads a number and its unit, and returns what's left. A number with no unit is a count.
+fn parse_figure(text: Str) -> (Quantity, Unit, Str) {
+  if text.is_empty() { fail Mistake.missing_number }
+  number = text[..text.skip(0, number_chars)]
+  if number.is_empty() { fail Mistake.bad_number(text) }
+
+  after_number = unicode.trim(text[number.size..])
+  symbol = unicode.words(after_number).first() else ""
+  unit: Unit = if symbol.is_empty() {
+    :nr
+  } else {
+    Unit.from_symbol(symbol) else fail Mistake.unknown_unit(symbol)
+  }
+
+  figure = Quantity.read(number, unit) else {
+    is_fraction = Quantity.read(number, :m) is not none
+    fail if is_fraction { Mistake.fractional_count(number) } else { Mistake.bad_number(text) }
+  }
+
+  (figure, unit, unicode.trim(after_number[symbol.size..]))
+}
