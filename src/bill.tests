@@ -91,6 +91,15 @@ test wall_less {
   "0.04 m2 x 20 nr"         => "wall 100.00"
 }
 
+test "a sum doesn't make vents into a hole" {
+  expect wall_less("(12 + 8) x 200 mm x 200 mm") == "wall 100.00"
+  expect wall_less("2 x (6 m\t-\u{a0}2 x 215 mm) x 1 m") == "wall 88.86"
+  expect billed("add Wall: (20 x 200 mm + 600 mm) x 200 mm") == "wall 0.92"
+  expect wall_less("(20 x 200 mm + 600 mm) x 200 mm")
+    == "s:2: a sum in a deduction is one side of one opening, so only a term that's taken away may"
+      + " have a count; write each length out, or give each opening its own row"
+}
+
 test "multipliers apply to a door, and don't make vents into a hole" {
   expect billed("""
     repeat Floors: 3

@@ -2,7 +2,10 @@
 part of measurement
 
 // Figures are a list of these, which are multiplied together.
-type Factor = figure(Quantity) | brackets(List<Factor>)
+type Factor = figure(Quantity) | brackets(List<Term>)
+
+// Brackets with no + or - of their own hold a single term, which isn't taken away.
+data Term { is_taken_away: Bool, factors: List<Factor> }
 
 const max_bracket_depth = 100
 
@@ -11,7 +14,7 @@ const number_chars = ascii_set("0123456789.,")
 // No unit has an x in its name, so the factors need no spaces between them.
 fn is_times_sign(c: Char) -> Bool { c is 'x' | 'X' | '*' | '×' }
 
-fn ends_a_figure(c: Char) -> Bool { is_times_sign(c) or c is '(' | ')' }
+fn ends_a_figure(c: Char) -> Bool { is_times_sign(c) or c is '(' | ')' | '+' | '-' }
 
 fn parse_factors(text: Str) -> List<Factor> {
   var input = scan.new(text)
@@ -36,12 +39,32 @@ fn read_factors(edit input: Scanner, depth: Int) -> List<Factor> {
 fn read_factor(edit input: Scanner, depth: Int) -> Factor {
   if input.eat("(") {
     if depth == max_bracket_depth { fail Mistake.brackets_too_deep }
-    factors = read_factors(edit input, depth + 1)
-    if not input.eat(")") { fail unexpected(input) }
-    return :brackets(factors)
+    return :brackets(read_terms(edit input, depth + 1))
   }
 
-  :figure(parse_factor(unicode.trim(input.eat_chars_while(c => not ends_a_figure(c)))))
+  // A leading sign is kept with its number, which is then refused for having one.
+  start = input.offset()
+  _ = input.eat("+") or input.eat("-")
+  _ = input.eat_chars_while(c => not ends_a_figure(c))
+  :figure(parse_factor(unicode.trim(input.text_since(start))))
+}
+
+// Reads what's inside round brackets, and the one that closes them.
+fn read_terms(edit input: Scanner, depth: Int) -> List<Term> {
+  var terms = List<Term>(), is_taken_away = false
+  loop {
+    terms.push(Term { is_taken_away, factors: read_factors(edit input, depth) })
+    if input.eat(")") { return terms }
+    is_taken_away = is_at_minus(input)
+    if not is_taken_away and input.peek() is not some('+') { fail unexpected(input) }
+    _ = input.next()
+  }
+}
+
+// Without its spaces it may be a hyphen, as in "8 ft-6 in", which is more than 8 ft and not less.
+// Every run of white space is a single space by the time that a line's figures are read.
+fn is_at_minus(input: Scanner) -> Bool {
+  input.text_since(0).ends_with(" ") and input.rest.starts_with("- ")
 }
 
 fn skip_spaces(edit input: Scanner) { _ = input.eat_chars_while(c => c.is_space()) }
@@ -50,6 +73,8 @@ fn skip_spaces(edit input: Scanner) { _ = input.eat_chars_while(c => c.is_space(
 fn unexpected(input: Scanner) -> Mistake {
   match input.peek() {
     none | some(')') => :unpaired_bracket
+    some('-') if not is_at_minus(input) => :unspaced_minus
+    some('+' | '-') => :sum_outside_brackets
     else => :missing_times_sign(input.text)
   }
 }

@@ -1,19 +1,30 @@
 // Reads the figures on a line, such as "20 x 200 mm x 1 ft 6 in".
 part figures, measurement_rules
 
-import big { Nat }
+import big { Integer, Nat }
 import scan { Scanner }
 import unicode
-import ./quantity { Quantity, Unit }
+import ./quantity { Kind, Quantity, Unit }
 
 // Counts are kept apart from dimensions, so that `size` is always the size of a single thing.
 pub data Measurement { times: Nat, size: Quantity }
 
-// What some figures come to, with all that a threshold asks about how they were written.
-type Value { times: Nat, size: Quantity, has_count: Bool = false, is_lone_figure: Bool = false }
+// What some figures come to, with all that a threshold or an opening asks about their counts.
+type Value {
+  times: Nat,
+  size: Quantity,
+  has_count: Bool = false,
+  has_multiplier: Bool = false,       // a count stands outside every sum of lengths
+  has_multiplied_size: Bool = false,  // a count is in such a sum, and in no term that's taken away
+  is_lone_figure: Bool = false,
+}
   // A count has no size of its own, so all of it is in `times`.
   claim if @size.kind is :count { @size.ticks.value() == 1 }
-  claim @has_count or @times.value() == 1
+  claim @has_multiplier or @times.value() == 1
+  claim @has_count or not @has_multiplier
+
+// A term of a sum, once it's been worked out.
+data Addend { is_taken_away: Bool, value: Value }
 
 pub type Mistake =
   | missing_number
@@ -23,7 +34,13 @@ pub type Mistake =
   | missing_times_sign(Text)
   | unpaired_bracket
   | brackets_too_deep
+  | unspaced_minus
+  | sum_outside_brackets
+  | bad_term(Kind)
+  | mixed_sum
+  | sum_below_zero
   | too_many_dimensions
+  | multiplier_in_opening
   | multiplier_in_threshold
   | count_as_threshold
 
@@ -39,7 +56,15 @@ pub fn Mistake.message(self) -> Text {
     :missing_times_sign(text) => "'{text}' needs an x between its figures"
     :unpaired_bracket => "a bracket is missing, or there's one too many"
     :brackets_too_deep => "brackets can be nested at most {max_bracket_depth} deep"
+    :unspaced_minus => "a minus needs a space on each side, and doesn't go between feet and inches, as in '8 ft 6 in'"
+    :sum_outside_brackets => "+ and - may only stand inside round brackets, as in '(4 m + 3 m)'"
+    :bad_term(kind) => "{kind.noun} can't be a term of a sum; give each one its own row"
+    :mixed_sum => "a sum can't mix lengths and counts; give each length its unit"
+    :sum_below_zero => "this sum ends below zero"
     :too_many_dimensions => "these dimensions multiply to more than a volume"
+    :multiplier_in_opening =>
+      "a sum in a deduction is one side of one opening, so only a term that's taken away may have a"
+        + " count; write each length out, or give each opening its own row"
     :multiplier_in_threshold =>
       "a threshold takes no multiplier; give each figure a unit of length, area or volume"
     :count_as_threshold =>
@@ -57,6 +82,20 @@ pub fn parse(text: Str) -> Measurement {
 
   Value { times, size, .. } = take Value.of(parse_factors(text))
   Measurement { times, size }
+}
+
+// The figures of a deduction. Twenty small vents mustn't be summed into one large hole.
+pub fn parse_opening(text: Str) -> Measurement {
+  claim if succeeds { parse(text) returns measurement and result == measurement }
+  claim if parse_factors(text) returns factors {
+    meaning = meaning_of(factors)
+    succeeds == (meaning.is_sound and not meaning.has_multiplied_size)
+  }
+
+  value = Value.of(parse_factors(text))
+  if value.has_multiplied_size { fail Mistake.multiplier_in_opening }
+
+  Measurement { times: take value.times, size: take value.size }
 }
 
 // A threshold is the size of one opening, which takes no multiplier, or else a count of zero.
@@ -90,23 +129,36 @@ fn Value.of(factors: [Factor]) -> Value {
 fn values_of(factors: [Factor]) -> List<Value> {
   factors.map(factor => match factor {
     :figure(figure) => Value.of_figure(figure)
-    :brackets(inside) => Value.of(inside)
+    :brackets(terms) => Value.of_brackets(terms)
   })
+}
+
+fn Value.of_brackets(terms: [Term]) -> Value {
+  if terms is [only] and not only.is_taken_away { return Value.of(only.factors) }
+
+  Value.sum(terms.map(term => Addend {
+    is_taken_away: term.is_taken_away,
+    value: Value.of(term.factors),
+  }))
 }
 
 // A count never makes the thing itself any larger.
 fn Value.of_figure(figure: Quantity) -> Value {
   if figure.kind is :count {
-    Value { times: figure.ticks, size: Quantity.one(), has_count: true, is_lone_figure: true }
+    Value { ..Value.of_count(figure.ticks), is_lone_figure: true }
   } else {
     Value { times: Nat.from_u64(1), size: figure, is_lone_figure: true }
   }
 }
 
+fn Value.of_count(take times: Nat) -> Value {
+  Value { times, size: Quantity.one(), has_count: true, has_multiplier: true }
+}
+
 fn Value.product(values: [Value]) -> Value {
   var times = Nat.from_u64(1), size = Quantity.one()
   for value in values {
-    if value.has_count { times = times.mul(value.times) }
+    if value.has_multiplier { times = times.mul(value.times) }
     if value.size.kind is not :count {
       size = size.times(value.size) else fail Mistake.too_many_dimensions
     }
@@ -116,6 +168,33 @@ fn Value.product(values: [Value]) -> Value {
     times,
     size,
     has_count: values.any(value => value.has_count),
+    has_multiplier: values.any(value => value.has_multiplier),
+    has_multiplied_size: values.any(value => value.has_multiplied_size),
     is_lone_figure: values is [only] and only.is_lone_figure,
+  }
+}
+
+// A sum of counts is a multiplier, and a sum of lengths is one length.
+fn Value.sum(addends: [Addend]) -> Value {
+  var total = Integer.from_int(0)
+  for addend in addends {
+    value = addend.value
+    if value.size.kind is :area | :volume { fail Mistake.bad_term(value.size.kind) }
+    amount = value.times.mul(value.size.ticks).to_integer()
+    total = if addend.is_taken_away { total.sub(amount) } else { total.add(amount) }
+  }
+
+  lengths = addends.count(addend => addend.value.size.kind is :length)
+  if 0 < lengths < addends.size { fail Mistake.mixed_sum }
+  if total.negative { fail Mistake.sum_below_zero }
+  if lengths == 0 { return Value.of_count(total.magnitude) }
+
+  Value {
+    times: Nat.from_u64(1),
+    size: Quantity { kind: :length, ticks: total.magnitude },
+    has_count: addends.any(addend => addend.value.has_count),
+    has_multiplied_size: addends.any(addend => {
+      not addend.is_taken_away and (addend.value.has_multiplier or addend.value.has_multiplied_size)
+    }),
   }
 }

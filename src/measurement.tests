@@ -95,3 +95,86 @@ test "brackets nest 100 deep" {
   expect parse("{deepest} x {deepest}") == measured(4, "1", :nr)
   expect parse("({deepest})") fails :brackets_too_deep
 }
+
+test "a sum of lengths is one length, with its terms' multipliers worked into it" {
+  expect parse("2 x (4.2 m + 3.1 m)") == measured(2, "7.3", :m)
+  expect parse("(2 x 10 m+2 x 6 m - 4 x 215 mm) x 3 m") == measured(1, "93.42", :m2)
+  expect parse("(10 m - 3 m - 2 m)") == measured(1, "5", :m)
+  expect parse("(10 m - 2 x (3 m - 2 m))") == measured(1, "8", :m)
+  expect parse("(8 ft - 6 in)") == measured(1, "90", :inch)
+  expect parse("(1 yd + 0.000000000000000001 mm - 3 ft)")
+    == measured(1, "0.000000000000000001", :mm)
+}
+
+test "a sum of counts is a multiplier" {
+  expect parse("(12 + 8 nr) x 200 mm") == measured(20, "200", :mm)
+  expect parse("(2 + 3 x 4 - 1)") == measured(13, "1", :nr)
+}
+
+test "a sum may be zero or dip below it, but may not end below it" {
+  expect parse("(1 ft - 304.8 mm)") == measured(1, "0", :m)
+  expect parse("(1 in - 2 ft + 2 x 8 ft 3 in)") == measured(1, "175", :inch)
+  expect parse("(1 - 3 + 2)") == measured(0, "1", :nr)
+  text = each("(1 ft - 304.9 mm)", "(1 - 2)", "(5 m + (1 m - 2 m))", "0 x (1 - 2)")
+  expect parse(text) fails :sum_below_zero
+}
+
+test "of all pairs of units, only two lengths or two counts make a sum" {
+  (first, second) = (each(Unit.all), each(Unit.all))
+  text = "(1 {first.symbol()} {each("+", "-")} 0 {second.symbol()})"
+  if first.kind is :area | :volume or second.kind is :area | :volume {
+    expect parse(text) fails :bad_term(_)
+  } else if first.kind != second.kind {
+    expect parse(text) fails :mixed_sum
+  } else {
+    expect parse(text) == measured(1, "1", first)
+  }
+}
+
+expect parse("(4 m x 3 m - 1 m x 1 m)") fails :bad_term(:area)
+
+test "a sign stands between two terms in brackets, and a minus has a space on each side" {
+  text = each("(8 ft-6 in)", "(8 ft -6 in)", "(8 ft- 6 in)", "((3)-(2))", "8 ft-6 in", "(3 -)")
+  expect parse(text) fails :unspaced_minus
+  expect parse(each("4 m + 3 m", "4 m - 3 m", "(4 m)+(3 m)")) fails :sum_outside_brackets
+  expect parse(
+    each("(-3 + 4)", "( - 3 + 4)", "(+3)", "(4 + -3)", "(4 - - 3)", "(4 x -(3))")
+  ) fails :bad_number(_)
+  expect parse(each("(4 +)", "(4 - )")) fails :missing_number
+}
+
+test "a threshold may be a sum, but only with no count in it" {
+  expect parse_threshold("(1 m - 500 mm) x 1 m") == Quantity.read("0.5", :m2)
+  expect parse_threshold("(1 m - 1 m)") == Quantity.read("0", :m)
+  text = each("(1 m - 2 x 250 mm)", "(1 x 1 m + 1 m)", "(1 m - (0 x 1 m + 0 m))", "(1 + 0) x 1 m")
+  expect parse_threshold(text) fails :multiplier_in_threshold
+  expect parse_threshold(each("(0 + 0)", "(1 - 1)")) fails :count_as_threshold
+}
+
+test "an opening's sum may have a count only within a term that's taken away" {
+  allowed = each(
+    "(10 m - 2 x 215 mm)",
+    "(12 + 8) x (400 mm + 100 mm) x 1 m",
+    "((10 m - 2 x 215 mm) + 1 m)",
+    "(10 m - (2 x 215 mm + 1 m))",
+    "(3 m - (2 m - (1 + 1) x 215 mm))",
+    "(20 x 200 mm) x 200 mm",
+    "(2 x 3 + 1)",
+  )
+  expect parse_opening(allowed) == parse(allowed)
+}
+
+test "any other count in an opening's sum is refused, however deep it is" {
+  sum = each(
+    "(20 x 200 mm + 600 mm)",
+    "(600 mm + 200 mm x 20 nr)",
+    "(20 x 200 mm - 0 mm)",
+    "(1 x 200 mm + 600 mm)",
+    "(0 x 200 mm + 600 mm)",
+    "(((20 x 200 mm)) + 600 mm)",
+    "((21 - 1) x 200 mm + 600 mm)",
+    "(2 x (1 m - 2 x 1 mm) + 600 mm)",
+  )
+  text = each("{sum}", "2 x ({sum} x 1 m)", "(1 m + {sum})", "({sum} - 1 mm)")
+  expect parse_opening(text) fails :multiplier_in_opening
+}

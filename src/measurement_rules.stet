@@ -1,13 +1,17 @@
 // What figures mean, for the claims in measurement.stet. None of this is built.
 part of measurement
 
-// `is_sound` is whether the figures can be worked out. If they can't, the rest says nothing.
+// `is_sound` is whether the figures can be worked out. If they can't, the rest says nothing. A
+// count is kept if it's within no term that's taken away. A size is multiplied if a sum of lengths
+// has a kept count, and isn't itself within such a term.
 spec data Meaning {
   is_sound: Bool,
   times: Int,
   size: Int,
   dimensions: Int,
   has_count: Bool,
+  has_kept_count: Bool,
+  has_multiplied_size: Bool,
   is_lone_figure: Bool,
 }
 
@@ -18,8 +22,43 @@ spec fn meaning_of(factors: [Factor]) -> Meaning {
 spec fn Factor.meaning(self) -> Meaning {
   match self {
     :figure(figure) => figure_meaning(figure)
-    :brackets(inside) => meaning_of(inside)
+    :brackets(terms) => brackets_of(terms.map(term => term.meaning()))
   }
+}
+
+spec data Signed { is_taken_away: Bool, meaning: Meaning }
+
+spec fn Term.meaning(self) -> Signed {
+  Signed { is_taken_away: @is_taken_away, meaning: meaning_of(@factors) }
+}
+
+// Brackets with no + or - of their own change nothing.
+spec fn brackets_of(terms: [Signed]) -> Meaning {
+  if terms.size == 1 and not terms[0].is_taken_away { terms[0].meaning } else { sum_of(terms) }
+}
+
+// The terms are all counts or all lengths, and only the whole sum mustn't be below zero.
+spec fn sum_of(terms: [Signed]) -> Meaning {
+  are_counts = every term in terms { term.meaning.dimensions == 0 }
+  are_lengths = every term in terms { term.meaning.dimensions == 1 }
+  total = terms.sum(term => term.amount())
+  keeps_a_count = any term in terms { not term.is_taken_away and term.meaning.has_kept_count }
+  Meaning {
+    is_sound: every term in terms { term.meaning.is_sound }
+      and (are_counts or are_lengths)
+      and total >= 0,
+    times: if are_counts { total } else { 1 },
+    size: if are_counts { 1 } else { total },
+    dimensions: if are_counts { 0 } else { 1 },
+    has_count: are_counts or any term in terms { term.meaning.has_count },
+    has_kept_count: are_counts or keeps_a_count,
+    has_multiplied_size: not are_counts and keeps_a_count,
+    is_lone_figure: false,
+  }
+}
+
+spec fn Signed.amount(self) -> Int {
+  if @is_taken_away { -(@meaning.times * @meaning.size) } else { @meaning.times * @meaning.size }
 }
 
 // A count is in `times`, and never in the size. A dimension is in the size.
@@ -31,6 +70,8 @@ spec fn figure_meaning(figure: Quantity) -> Meaning {
     size: if is_count { 1 } else { figure.ticks.value() },
     dimensions: figure.kind.dimensions,
     has_count: is_count,
+    has_kept_count: is_count,
+    has_multiplied_size: false,
     is_lone_figure: true,
   }
 }
@@ -44,6 +85,8 @@ spec fn product_of(factors: [Meaning]) -> Meaning {
     size: product(factors.map(factor => factor.size)),
     dimensions,
     has_count: any factor in factors { factor.has_count },
+    has_kept_count: any factor in factors { factor.has_kept_count },
+    has_multiplied_size: any factor in factors { factor.has_multiplied_size },
     is_lone_figure: factors.size == 1 and factors[0].is_lone_figure,
   }
 }
@@ -62,6 +105,8 @@ spec fn Value.meaning(self) -> Meaning {
     size: @size.ticks.value(),
     dimensions: @size.kind.dimensions,
     has_count: @has_count,
+    has_kept_count: @has_multiplier or @has_multiplied_size,
+    has_multiplied_size: @has_multiplied_size,
     is_lone_figure: @is_lone_figure,
   }
 }

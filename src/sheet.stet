@@ -209,6 +209,10 @@ fn Line.measurement(self, text: Str) -> Measurement {
   measurement.parse(text) catch mistake { fail @problem(mistake.message()) }
 }
 
+fn Line.opening(self, text: Str) -> Measurement {
+  measurement.parse_opening(text) catch mistake { fail @problem(mistake.message()) }
+}
+
 fn Line.item(self) -> Item {
   claim if succeeds {
     @rest.cut_last(':').1 is some(symbol)
@@ -242,8 +246,16 @@ fn Line.row(self, action: Action) -> Row {
       and @names(result.item)
   }
 
+  claim if succeeds and action is :deduct {
+    @rest.cut_last(':').1 is some(written) and measurement.parse_opening(written.trim()) returns _
+  }
+
   (item, figures) = @name_and_value("Wall plaster: 4.2 m x 2.7 m")
-  Measurement { times, size } = @measurement(figures)
+  Measurement { times, size } = match action {
+    :add => @measurement(figures)
+    :deduct => @opening(figures)
+  }
+
   Row { place: @place, action, item, times, size }
 }
 
