@@ -1,4 +1,4 @@
-import ./sheet
+import ./helpers { read_sheet }
 
 const declarations = """
   trade Masonry
@@ -18,8 +18,8 @@ const declarations = """
 // Lists each item's total, or says what stopped the bill.
 fn billed(rows: Str) -> Text {
   {
-    catalog = Catalog.of(sheet.parse("rules", declarations).trades)
-    totals = total(sheet.parse("s", rows).entries, catalog).totals
+    catalog = Catalog.of(read_sheet("rules", declarations).trades)
+    totals = total(read_sheet("s", rows).entries, catalog).totals
     totals.map((key, sum) => "{key} {catalog.items[key].item.unit.format(sum)}").join(", ")
   } catch problem {
     "{problem.place.text()}: {problem.message}"
@@ -124,8 +124,7 @@ expect billed("add Doors: 10\ndeduct Doors: 3") == "doors 7"
 
 // What's left of 100 m2 after a single opening, under the trade's `threshold` lines.
 fn left_under(thresholds: Str, opening: Str) -> Text {
-  takeoff =
-    sheet.parse("s", "trade A\nitem B: m2\n{thresholds}\nadd B: 100 m2\ndeduct B: {opening}")
+  takeoff = read_sheet("s", "trade A\nitem B: m2\n{thresholds}\nadd B: 100 m2\ndeduct B: {opening}")
   catalog = Catalog.of(takeoff.trades)
   catalog.items["b"].item.unit.format(total(takeoff.entries, catalog).totals["b"])
 }
@@ -148,15 +147,15 @@ test "a counted deduction is taken off in full, or stops the bill" {
 
   text = "trade A\nitem B: nr\nthreshold {threshold} nr\ndeduct B: 5"
   if threshold == 0 {
-    takeoff = sheet.parse("s", text)
+    takeoff = read_sheet("s", text)
     expect total(takeoff.entries, Catalog.of(takeoff.trades)).totals["b"] == Integer.from_int(-5)
   } else {
-    expect sheet.parse("s", text) fails Problem { place: Place { sheet: "s", line: 3 }, .. }
+    expect read_sheet("s", text) fails Problem { place: Place { sheet: "s", line: 3 }, .. }
   }
 }
 
 test "a void is judged by its volume, and not by its face area" {
-  takeoff = sheet.parse(
+  takeoff = read_sheet(
     "s",
     """
       trade Masonry

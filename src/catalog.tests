@@ -1,6 +1,7 @@
+import ./helpers { read_sheet }
 import ./sheet { Place }
 
-fn catalog_of(text: Str) -> Catalog { Catalog.of(sheet.parse("s", text).trades) }
+fn catalog_of(text: Str) -> Catalog { Catalog.of(read_sheet("s", text).trades) }
 
 test "a declaration may be repeated, and its first spelling is kept" {
   catalog = catalog_of("trade Paint\nitem Walls: m2\ntrade PAINT\nitem walls: m²\nitem Doors: nr")

@@ -5,7 +5,7 @@ import system
 import ./bill
 import ./catalog { Catalog }
 import ./report
-import ./sheet { Problem, Sheet }
+import ./sheet { Line, Problem }
 
 // Totals takeoff sheets into a bill of quantities. With no SHEET, it reads standard input.
 data Options {
@@ -31,13 +31,12 @@ spec fn are_distinct(found: [(Int, Int)]) -> Bool {
   every at, identity in found { not found[..at].has(identity) }
 }
 
-// Reads the sheets as one. Each is parsed alone, so a group or a trade can't run on into the next.
-fn read_sheets(files: [cli.File]) -> Sheet {
-  // There's one sheet for each file, and all of its rows and declarations are kept, once.
+// Returns the lines of each sheet.
+fn read_sheets(files: [cli.File]) -> List<List<Line>> {
+  // There's one sheet for each file, and all of its lines are kept.
   claim if succeeds {
-    sheet.parse.calls.size == max(files.size, 1)
-      and result.entries == sheet.parse.calls.flat_map(call => call.result?.entries else [])
-      and result.trades == sheet.parse.calls.flat_map(call => call.result?.trades else [])
+    sheet.split_lines.calls.size == max(files.size, 1)
+      and result == sheet.split_lines.calls.map(call => call.result else [])
   }
 
   // No file is counted twice, and one look at each is enough to know that.
@@ -50,12 +49,12 @@ fn read_sheets(files: [cli.File]) -> Sheet {
     at < files.size and path == files[at].path()
   }
 
-  claim if succeeds { sheet.parse never failed }
-  claim before sheet.parse(name, contents) {
+  claim if succeeds { sheet.split_lines never failed }
+  claim before sheet.split_lines(name, contents) {
     if files.is_empty() {
       name == "stdin" and last io.read_stdin returned input and input == contents
     } else {
-      at = sheet.parse.calls.size
+      at = sheet.split_lines.calls.size
       at < files.size
         and name == files[at].text()
         and last io.read(path, _) returned held
@@ -64,22 +63,19 @@ fn read_sheets(files: [cli.File]) -> Sheet {
     }
   }
 
-  if files.is_empty() { return sheet.parse("stdin", io.read_stdin()) }
+  if files.is_empty() { return [sheet.split_lines("stdin", io.read_stdin())] }
 
   refuse_repeats(files)
-  var combined = Sheet {}
+  var sheets = List<List<Line>>()
   for at, file in files {
-    invariant sheet.parse.calls.size == at
-    invariant combined.entries == sheet.parse.calls.flat_map(call => call.result?.entries else [])
-    invariant combined.trades == sheet.parse.calls.flat_map(call => call.result?.trades else [])
+    invariant sheet.split_lines.calls.size == at
+    invariant sheets == sheet.split_lines.calls.map(call => call.result else [])
 
     contents = io.read(file.path())
-    Sheet { trades, entries } = take sheet.parse(file.text(), contents)
-    combined.trades.append(trades)
-    combined.entries.append(entries)
+    sheets.push(sheet.split_lines(file.text(), contents))
   }
 
-  combined
+  sheets
 }
 
 fn refuse_repeats(files: [cli.File]) {
@@ -104,15 +100,16 @@ fn refuse_repeats(files: [cli.File]) {
 fn run(options: Options) -> Text {
   // The bill is worked out from all of the sheets that were read, and from nothing else.
   claim if succeeds {
-    any read_sheets(files) returned takeoff {
+    any read_sheets(files) returned sheets {
       identical(files, options.files[..])
+        and sheet.parse_all(sheets) returns takeoff
         and Catalog.of(takeoff.trades) returns catalog
         and bill.total(takeoff.entries, catalog) returns totalled
         and result == report.bill_table(totalled, catalog, options.workings)
     }
   }
 
-  takeoff = read_sheets(options.files)
+  takeoff = sheet.parse_all(read_sheets(options.files))
   catalog = Catalog.of(takeoff.trades)
   totalled = bill.total(takeoff.entries, catalog)
   for warning in report.warnings(totalled, catalog) { Log.line("{system.unquoted_line(warning)}") }

@@ -56,34 +56,58 @@ pub data Sheet { trades: List<Trade> = [], entries: List<Entry> = [] }
 const max_nesting = 100
 
 // A line that isn't blank, without its comment.
-data Line { place: Place, keyword: Text, rest: Text }
+pub type Line { place: Place, keyword: Text, rest: Text }
 
 // `open_groups` are those that haven't had their `end` yet, with the innermost last.
 type Parser { sheet: Sheet = Sheet {}, open_groups: List<Group> = [] }
 
-pub fn parse(sheet_name: Str, contents: [u8]) -> Sheet {
+// Reads the sheets as one. Each is parsed alone, so a group or a trade can't run on into the next.
+pub fn parse_all(sheets: [List<Line>]) -> Sheet {
+  // Each sheet is parsed once, and all of its rows and declarations are kept.
+  claim if succeeds {
+    parse.calls.size == sheets.size
+      and result.entries == parse.calls.flat_map(call => call.result?.entries else [])
+      and result.trades == parse.calls.flat_map(call => call.result?.trades else [])
+  }
+
+  claim if succeeds { parse never failed }
+  claim before parse(lines) {
+    at = parse.calls.size
+    at < sheets.size and lines == sheets[at]
+  }
+
+  var combined = Sheet {}
+  for at, lines in sheets {
+    invariant parse.calls.size == at
+    invariant combined.entries == parse.calls.flat_map(call => call.result?.entries else [])
+    invariant combined.trades == parse.calls.flat_map(call => call.result?.trades else [])
+
+    Sheet { trades, entries } = take parse(lines)
+    combined.trades.append(trades)
+    combined.entries.append(entries)
+  }
+
+  combined
+}
+
+fn parse(lines: [Line]) -> Sheet {
   // A line that can't be understood, or is out of place, is never skipped. Nothing else is refused.
-  claim succeeds == (split_lines(sheet_name, contents) returns lines and is_well_formed(lines))
+  claim succeeds == is_well_formed(lines)
 
   // Each row is there once, in order, inside exactly the `repeat` lines that enclose it.
   claim if succeeds {
-    split_lines(sheet_name, contents) returns lines
-      and outline_of(result.entries) == lines.flat_map(line => line.outline())
+    outline_of(result.entries) == lines.flat_map(line => line.outline())
   }
 
   // So its multipliers are those of the `repeat` lines above it that haven't yet ended.
   claim if succeeds {
-    split_lines(sheet_name, contents) returns lines
-      and rows_of(result.entries, 1) == read_down(lines.flat_map(line => line.outline()), [])
+    rows_of(result.entries, 1) == read_down(lines.flat_map(line => line.outline()), [])
   }
 
   // Each item and threshold is there once, and belongs to the nearest trade above it.
-  claim if succeeds {
-    split_lines(sheet_name, contents) returns lines and result.declares_as(lines)
-  }
+  claim if succeeds { result.declares_as(lines) }
 
   var parser = Parser {}
-  lines = split_lines(sheet_name, contents)
   for at, line in lines {
     invariant parser.outline() == lines[..at].flat_map(done => done.outline())
     invariant parser.sheet.declares_as(lines[..at])
@@ -154,7 +178,7 @@ fn Parser.add_entry(edit self, take entry: Entry) {
   }
 }
 
-fn split_lines(sheet_name: Str, contents: [u8]) -> List<Line> {
+pub fn split_lines(sheet_name: Str, contents: [u8]) -> List<Line> {
   // The file's lines are all there, once and in order, apart from those that say nothing.
   claim if succeeds { are_lines_of(result, sheet_name, file_lines(contents)) }
 

@@ -1,10 +1,12 @@
+import ./helpers { read_sheet }
+
 fn refusal(contents: [u8]) -> Text {
-  _ = parse("s", contents) catch problem { return "{problem.place.text()}: {problem.message}" }
+  _ = read_sheet("s", contents) catch problem { return "{problem.place.text()}: {problem.message}" }
   "accepted"
 }
 
 test "a sheet has trades with their items, and rows" {
-  sheet = parse(
+  sheet = read_sheet(
     "s",
     """
       // Ground floor
@@ -25,20 +27,21 @@ test "a sheet has trades with their items, and rows" {
 }
 
 test "a name may have a slash, and ignores the case and the form of an accent" {
-  sheet = parse("s", "trade A\nitem Béton C25/30: m3\nadd BE\u{301}TON c25/30: 1 m3 // pads")
+  sheet = read_sheet("s", "trade A\nitem Béton C25/30: m3\nadd BE\u{301}TON c25/30: 1 m3 // pads")
   item = sheet.trades[0].items[0]
   [:row(row)] = sheet.entries else panic("there's one row")
   expect item.name.text == "Béton C25/30" and row.item.key == item.name.key
 }
 
 test "a trade's name is all the rest of its line, up to any comment" {
-  sheet = parse("s", "trade 09: Finishes add Doors: 2 // by others")
+  sheet = read_sheet("s", "trade 09: Finishes add Doors: 2 // by others")
   expect sheet.trades.map(trade => trade.name.text) == ["09: Finishes add Doors: 2"]
   expect sheet.entries.is_empty()
 }
 
 test "a sheet that was saved on Windows reads the same" {
-  expect parse("s", "\u{feff}trade A\r\n\r\nitem B: m\r\n") == parse("s", "trade A\n\nitem B: m")
+  expect read_sheet("s", "\u{feff}trade A\r\n\r\nitem B: m\r\n")
+    == read_sheet("s", "trade A\n\nitem B: m")
 }
 
 test "a byte-order mark changes nothing at the start of any line" {
@@ -48,7 +51,7 @@ test "a byte-order mark changes nothing at the start of any line" {
   line_end = each("\n", "\r\n")
   var marked = List<Text>()
   for line in lines { marked.push(each("", "\u{feff}") + line) }
-  expect parse("s", marked.join(line_end)) == parse("s", lines.join("\n"))
+  expect read_sheet("s", marked.join(line_end)) == read_sheet("s", lines.join("\n"))
 }
 
 test "a byte-order mark anywhere else is an ordinary character" {
@@ -57,7 +60,7 @@ test "a byte-order mark anywhere else is an ordinary character" {
     each("\u{feff}\u{feff}add B: 1", " \u{feff}add B: 1", "add\u{feff} B: 1", "\u{feff}\u{feff}")
   expect refusal(above + line).contains("a line begins with")
   expect refusal("{above}add B: 1 m\u{feff}").contains("isn't a unit")
-  expect parse("s", "trade \u{feff}A").trades[0].name.text == "\u{feff}A"
+  expect read_sheet("s", "trade \u{feff}A").trades[0].name.text == "\u{feff}A"
 }
 
 test refusal {
@@ -89,8 +92,8 @@ test "no line break lets a comment hide a row" {
 
 test "a line break with nothing on one side of it hides nothing, and is only a space" {
   line_break = each(other_line_breaks)
-  expect parse("s", "{line_break}\n{line_break}add Walls: 4 m // hall{line_break}")
-    == parse("s", "\nadd Walls: 4 m")
+  expect read_sheet("s", "{line_break}\n{line_break}add Walls: 4 m // hall{line_break}")
+    == read_sheet("s", "\nadd Walls: 4 m")
 }
 
 test "a group has to be opened with a count, and closed once" {
