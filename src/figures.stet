@@ -2,7 +2,7 @@
 part of measurement
 
 // Figures are a list of these, which are multiplied together.
-type Factor = figure(Quantity) | brackets(List<Term>)
+type Factor = figure(Quantity) | name(Name) | brackets(List<Term>)
 
 // Brackets with no + or - of their own hold a single term, which isn't taken away.
 data Term { is_taken_away: Bool, factors: List<Factor> }
@@ -14,7 +14,7 @@ const number_chars = ascii_set("0123456789.,")
 // No unit has an x in its name, so the factors need no spaces between them.
 fn is_times_sign(c: Char) -> Bool { c is 'x' | 'X' | '*' | '×' }
 
-fn ends_a_figure(c: Char) -> Bool { is_times_sign(c) or c is '(' | ')' | '+' | '-' }
+fn ends_a_figure(c: Char) -> Bool { is_times_sign(c) or c is '(' | ')' | '[' | ']' | '+' | '-' }
 
 fn parse_factors(text: Str) -> List<Factor> {
   var input = scan.new(text)
@@ -40,6 +40,12 @@ fn read_factor(edit input: Scanner, depth: Int) -> Factor {
   if input.eat("(") {
     if depth == max_bracket_depth { fail Mistake.brackets_too_deep }
     return :brackets(read_terms(edit input, depth + 1))
+  }
+
+  if input.eat("[") {
+    written = input.eat_chars_while(c => c is not '[' | ']')
+    if not input.eat("]") { fail Mistake.unpaired_bracket }
+    return :name(Name.read(written) else fail Mistake.missing_name)
   }
 
   // A leading sign is kept with its number, which is then refused for having one.
@@ -72,7 +78,7 @@ fn skip_spaces(edit input: Scanner) { _ = input.eat_chars_while(c => c.is_space(
 // What's wrong when a factor is followed by something that can't come next.
 fn unexpected(input: Scanner) -> Mistake {
   match input.peek() {
-    none | some(')') => :unpaired_bracket
+    none | some(')' | ']') => :unpaired_bracket
     some('-') if not is_at_minus(input) => :unspaced_minus
     some('+' | '-') => :sum_outside_brackets
     else => :missing_times_sign(input.text)

@@ -4,13 +4,14 @@ part figures, measurement_rules
 import big { Integer, Nat }
 import scan { Scanner }
 import unicode
+import ./name { Name }
 import ./quantity { Kind, Quantity, Unit }
 
 // Counts are kept apart from dimensions, so that `size` is always the size of a single thing.
 pub data Measurement { times: Nat, size: Quantity }
 
 // What some figures come to, with all that a threshold or an opening asks about their counts.
-type Value {
+pub type Value {
   times: Nat,
   size: Quantity,
   has_count: Bool = false,
@@ -23,6 +24,9 @@ type Value {
   claim @has_multiplier or @times.value() == 1
   claim @has_count or not @has_multiplier
 
+// What each name stands for, by its key.
+pub type Names = Map<Text, Value>
+
 // A term of a sum, once it's been worked out.
 data Addend { is_taken_away: Bool, value: Value }
 
@@ -32,6 +36,8 @@ pub type Mistake =
   | fractional_count(Text)
   | unknown_unit(Text)
   | missing_times_sign(Text)
+  | missing_name
+  | unknown_name(Text)
   | unpaired_bracket
   | brackets_too_deep
   | unspaced_minus
@@ -54,6 +60,8 @@ pub fn Mistake.message(self) -> Text {
     :unknown_unit(text) =>
       "'{text}' isn't a unit; use mm, cm, m, in, ft or yd, alone or with 2 or 3 after it, or nr"
     :missing_times_sign(text) => "'{text}' needs an x between its figures"
+    :missing_name => "a name is missing between square brackets"
+    :unknown_name(text) => "no let line gives '{text}'"
     :unpaired_bracket => "a bracket is missing, or there's one too many"
     :brackets_too_deep => "brackets can be nested at most {max_bracket_depth} deep"
     :unspaced_minus => "a minus needs a space on each side, and doesn't go between feet and inches, as in '8 ft 6 in'"
@@ -72,43 +80,46 @@ pub fn Mistake.message(self) -> Text {
   }
 }
 
-pub fn parse(text: Str) -> Measurement {
+pub fn parse(text: Str, names: Names = Names()) -> Measurement {
   claim if succeeds {
-    parse_factors(text) returns factors and result.has_meaning(meaning_of(factors))
+    parse_factors(text) returns factors and result.has_meaning(meaning_of(factors, names))
   }
 
-  claim if parse_factors(text) returns factors { succeeds == meaning_of(factors).is_sound }
+  claim if parse_factors(text) returns factors { succeeds == meaning_of(factors, names).is_sound }
   claim if succeeds and result.size.kind is :count { result.size.ticks.value() == 1 }
 
-  Value { times, size, .. } = take Value.of(parse_factors(text))
+  Value { times, size, .. } = take Value.of(parse_factors(text), names)
   Measurement { times, size }
 }
 
 // The figures of a deduction. Twenty small vents mustn't be summed into one large hole.
-pub fn parse_opening(text: Str) -> Measurement {
-  claim if succeeds { parse(text) returns measurement and result == measurement }
+pub fn parse_opening(text: Str, names: Names = Names()) -> Measurement {
+  claim if succeeds {
+    parse(text, names) returns measurement and result == measurement
+  }
+
   claim if parse_factors(text) returns factors {
-    meaning = meaning_of(factors)
+    meaning = meaning_of(factors, names)
     succeeds == (meaning.is_sound and not meaning.has_multiplied_size)
   }
 
-  value = Value.of(parse_factors(text))
+  value = Value.of(parse_factors(text), names)
   if value.has_multiplied_size { fail Mistake.multiplier_in_opening }
 
   Measurement { times: take value.times, size: take value.size }
 }
 
 // A threshold is the size of one opening, which takes no multiplier, or else a count of zero.
-pub fn parse_threshold(text: Str) -> Quantity {
+pub fn parse_threshold(text: Str, names: Names = Names()) -> Quantity {
   // Figures that can be read are accepted just if they're dimensions that make a size, or one zero.
   claim if parse_factors(text) returns factors {
-    meaning = meaning_of(factors)
+    meaning = meaning_of(factors, names)
     succeeds == (meaning.is_sound and (not meaning.has_count or meaning.is_lone_zero()))
   }
 
-  claim if succeeds { is_written_size(result, text) }
+  claim if succeeds { is_written_size(result, text, names) }
 
-  values = values_of(parse_factors(text))
+  values = values_of(parse_factors(text), names)
   if values is [only] and only.is_lone_figure and only.times.is_zero() {
     return Quantity { kind: :count, ticks: Nat.zero() }
   }
@@ -119,26 +130,27 @@ pub fn parse_threshold(text: Str) -> Quantity {
   Value.product(values).size
 }
 
-fn Value.of(factors: [Factor]) -> Value {
-  claim succeeds == meaning_of(factors).is_sound
-  claim if succeeds { result.meaning() == meaning_of(factors) }
+fn Value.of(factors: [Factor], names: Names) -> Value {
+  claim succeeds == meaning_of(factors, names).is_sound
+  claim if succeeds { result.meaning() == meaning_of(factors, names) }
 
-  Value.product(values_of(factors))
+  Value.product(values_of(factors, names))
 }
 
-fn values_of(factors: [Factor]) -> List<Value> {
+fn values_of(factors: [Factor], names: Names) -> List<Value> {
   factors.map(factor => match factor {
     :figure(figure) => Value.of_figure(figure)
-    :brackets(terms) => Value.of_brackets(terms)
+    :name(name) => names.get(name.key) else fail Mistake.unknown_name(name.text)
+    :brackets(terms) => Value.of_brackets(terms, names)
   })
 }
 
-fn Value.of_brackets(terms: [Term]) -> Value {
-  if terms is [only] and not only.is_taken_away { return Value.of(only.factors) }
+fn Value.of_brackets(terms: [Term], names: Names) -> Value {
+  if terms is [only] and not only.is_taken_away { return Value.of(only.factors, names) }
 
   Value.sum(terms.map(term => Addend {
     is_taken_away: term.is_taken_away,
-    value: Value.of(term.factors),
+    value: Value.of(term.factors, names),
   }))
 }
 

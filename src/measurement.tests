@@ -178,3 +178,35 @@ test "any other count in an opening's sum is refused, however deep it is" {
   text = each("{sum}", "2 x ({sum} x 1 m)", "(1 m + {sum})", "({sum} - 1 mm)")
   expect parse_opening(text) fails :multiplier_in_opening
 }
+
+fn named(figures: Str) -> Names {
+  Map.of_pairs([("a", Value.of(parse_factors(figures), Names()))])
+}
+
+test "a name stands for its figures, and its multiplier stays a multiplier" {
+  expect parse("[A]", named("20 x 200 mm x 200 mm")) == measured(20, "0.04", :m2)
+  expect parse("3x[ a ]×[A]", named("2 x 4 m")) == measured(12, "16", :m2)
+  expect parse("([A] + 1 m)", named("2 x 4 m")) == measured(1, "9", :m)
+  expect parse("[A] x [A]", named("1 m2")) fails :too_many_dimensions
+}
+
+test "a name doesn't hide a count from an opening or a threshold" {
+  expect parse_opening("([A] + 600 mm)", named("20 x 200 mm")) fails :multiplier_in_opening
+  expect parse_opening("[A]", named("(20 x 200 mm + 600 mm)")) fails :multiplier_in_opening
+  expect parse_opening("(9 m - [A])", named("(20 x 200 mm + 600 mm)")) == measured(1, "4.4", :m)
+  expect parse_threshold(
+    "[A]",
+    named(each("1 x 1 m", "(1 m - 2 x 250 mm)")),
+  ) fails :multiplier_in_threshold
+  expect parse_threshold("[A]", named(each("1", "0 x 0", "(1 - 1)"))) fails :count_as_threshold
+  expect parse_threshold("([A])", named("(0 nr)")) == Quantity.read("0", :nr)
+}
+
+test "mistakes in using a name are refused" {
+  names = named("4")
+  expect parse("2 x [B x 2]", names) fails :unknown_name("B x 2")
+  expect parse(each("[]", "[ ]"), names) fails :missing_name
+  expect parse(each("[A", "[A]]", "[[A]]", "([A)]", "(4]"), names) fails :unpaired_bracket
+  expect parse(each("2 [A]", "[A] m", "[A][A]", "[A](2)"), names) fails :missing_times_sign(_)
+  expect parse("([A]-[A])", names) fails :unspaced_minus
+}

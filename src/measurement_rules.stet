@@ -15,21 +15,24 @@ spec data Meaning {
   is_lone_figure: Bool,
 }
 
-spec fn meaning_of(factors: [Factor]) -> Meaning {
-  product_of(factors.map(factor => factor.meaning()))
+spec fn meaning_of(factors: [Factor], names: Names) -> Meaning {
+  product_of(factors.map(factor => factor.meaning(names)))
 }
 
-spec fn Factor.meaning(self) -> Meaning {
+spec fn Factor.meaning(self, names: Names) -> Meaning {
   match self {
     :figure(figure) => figure_meaning(figure)
-    :brackets(terms) => brackets_of(terms.map(term => term.meaning()))
+    :name(name) => if names.get(name.key) is some(value) { value.meaning() } else { nonsense() }
+    :brackets(terms) => brackets_of(terms.map(term => term.meaning(names)))
   }
 }
 
+spec fn nonsense() -> Meaning { Meaning { ..product_of([]), is_sound: false } }
+
 spec data Signed { is_taken_away: Bool, meaning: Meaning }
 
-spec fn Term.meaning(self) -> Signed {
-  Signed { is_taken_away: @is_taken_away, meaning: meaning_of(@factors) }
+spec fn Term.meaning(self, names: Names) -> Signed {
+  Signed { is_taken_away: @is_taken_away, meaning: meaning_of(@factors, names) }
 }
 
 // Brackets with no + or - of their own change nothing.
@@ -119,9 +122,9 @@ spec fn Measurement.has_meaning(self, meaning: Meaning) -> Bool {
 
 // The size is just what the text's figures give, and no multiplier is among them. The only count is
 // a zero that's written alone.
-pub spec fn is_written_size(size: Quantity, text: Str) -> Bool {
+pub spec fn is_written_size(size: Quantity, text: Str, names: Names) -> Bool {
   parse_factors(text) returns factors and {
-    meaning = meaning_of(factors)
+    meaning = meaning_of(factors, names)
     if size.kind is :count {
       meaning.is_lone_zero() and size.ticks.value() == 0
     } else {

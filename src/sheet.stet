@@ -12,6 +12,7 @@ part sheet_rules
 import big { Nat }
 import unicode
 import ./measurement { Measurement }
+import ./name { Name }
 import ./quantity { Quantity, Unit }
 
 // A line of a sheet, counted from 1.
@@ -21,9 +22,6 @@ pub fn Place.text(self) -> Text { "{@sheet}:{@line}" }
 
 // What stops the bill.
 pub data Problem { place: Place, message: Text }
-
-// Two names are the same if their keys are, which leave out differences in case and spacing.
-pub data Name { text: Text, key: Text }
 
 pub data Item { place: Place, name: Name, unit: Unit }
 
@@ -215,10 +213,7 @@ fn is_line_break(c: Char) -> Bool {
 fn Line.problem(self, message: Str) -> Problem { Problem { place: @place, message } }
 
 fn Line.name(self, written: Str) -> Name {
-  text = written.trim()
-  if text.is_empty() { fail @problem("a name is missing after '{@keyword}'") }
-
-  Name { text, key: unicode.name_key(text) }
+  Name.read(written) else fail @problem("a name is missing after '{@keyword}'")
 }
 
 // Splits at the last colon, since a name such as "Concrete 1:2:4" has its own.
@@ -255,7 +250,7 @@ fn Line.item(self) -> Item {
 fn Line.threshold(self) -> Threshold {
   claim succeeds == (measurement.parse_threshold(@rest) returns _)
   claim if succeeds {
-    measurement.is_written_size(result.size, @rest) and result.place == @place
+    measurement.is_written_size(result.size, @rest, measurement.Names()) and result.place == @place
   }
 
   size = measurement.parse_threshold(@rest) catch mistake { fail @problem(mistake.message()) }
