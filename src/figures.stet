@@ -2,10 +2,10 @@
 part of measurement
 
 // Figures are a list of these, which are multiplied together.
-type Factor = figure(Quantity) | name(Name) | brackets(List<Term>)
+pub type Factor = figure(Quantity) | name(Name) | brackets(List<Term>)
 
 // Brackets with no + or - of their own hold a single term, which isn't taken away.
-data Term { is_taken_away: Bool, factors: List<Factor> }
+pub data Term { is_taken_away: Bool, factors: List<Factor> }
 
 const max_bracket_depth = 100
 
@@ -16,12 +16,26 @@ fn is_times_sign(c: Char) -> Bool { c is 'x' | 'X' | '*' | '×' }
 
 fn ends_a_figure(c: Char) -> Bool { is_times_sign(c) or c is '(' | ')' | '[' | ']' | '+' | '-' }
 
-fn parse_factors(text: Str) -> List<Factor> {
+pub fn parse_factors(text: Str) -> List<Factor> {
   var input = scan.new(text)
   factors = read_factors(edit input, depth: 0)
   if not input.is_at_end() { fail unexpected(input) }
 
   factors
+}
+
+// The names that the figures use, in order.
+pub fn names_in(factors: [Factor]) -> List<Name> {
+  var used = List<Name>()
+  for factor in factors {
+    match factor {
+      :figure(_) => {}
+      :name(name) => used.push(name)
+      :brackets(terms) => for term in terms { used.append(names_in(term.factors)) }
+    }
+  }
+
+  used
 }
 
 // `depth` is how many round brackets are open.

@@ -1,6 +1,8 @@
+import ./definitions
 import ./sheet { Sheet }
 
 // Reads one sheet, as the command would if it were given no others.
 pub fn read_sheet(name: Str, contents: [u8]) -> Sheet {
-  sheet.parse_all([sheet.split_lines(name, contents)])
+  sheets = [sheet.split_lines(name, contents)]
+  sheet.parse_all(sheets, definitions.work_out(sheet.definitions(sheets)))
 }

@@ -4,6 +4,7 @@ import io
 import system
 import ./bill
 import ./catalog { Catalog }
+import ./definitions
 import ./report
 import ./sheet { Line, Problem }
 
@@ -102,14 +103,18 @@ fn run(options: Options) -> Text {
   claim if succeeds {
     any read_sheets(files) returned sheets {
       identical(files, options.files[..])
-        and sheet.parse_all(sheets) returns takeoff
+        and sheet.definitions(sheets) returns lets
+        and definitions.work_out(lets) returns names
+        and sheet.parse_all(sheets, names) returns takeoff
         and Catalog.of(takeoff.trades) returns catalog
         and bill.total(takeoff.entries, catalog) returns totalled
         and result == report.bill_table(totalled, catalog, options.workings)
     }
   }
 
-  takeoff = sheet.parse_all(read_sheets(options.files))
+  sheets = read_sheets(options.files)
+  names = definitions.work_out(sheet.definitions(sheets))
+  takeoff = sheet.parse_all(sheets, names)
   catalog = Catalog.of(takeoff.trades)
   totalled = bill.total(takeoff.entries, catalog)
   for warning in report.warnings(totalled, catalog) { Log.line("{system.unquoted_line(warning)}") }

@@ -130,6 +130,9 @@ pub fn parse_threshold(text: Str, names: Names = Names()) -> Quantity {
   Value.product(values).size
 }
 
+// What the figures of a `let` come to.
+pub fn value_of_name(factors: [Factor], names: Names) -> Value { Value.of(factors, names) }
+
 fn Value.of(factors: [Factor], names: Names) -> Value {
   claim succeeds == meaning_of(factors, names).is_sound
   claim if succeeds { result.meaning() == meaning_of(factors, names) }

@@ -3,15 +3,16 @@
 //     trade Plastering
 //     threshold 0.5 m2
 //     item Wall plaster: m2
+//     let Height: 2.7 m
 //     repeat Floors: 3
-//       add Wall plaster: 4.2 m x 2.7 m  // a comment
+//       add Wall plaster: (4.2 m + 3.1 m) x [Height]  // a comment
 //       deduct Wall plaster: 900 mm x 2.1 m
 //     end
 part sheet_rules
 
 import big { Nat }
 import unicode
-import ./measurement { Measurement }
+import ./measurement { Factor, Measurement, Names }
 import ./name { Name }
 import ./quantity { Quantity, Unit }
 
@@ -30,6 +31,9 @@ pub type Threshold { pub readonly place: Place, pub readonly size: Quantity }
   claim if @size.kind is :count { @size.ticks.value() == 0 }
 
 pub data Trade { name: Name, items: List<Item> = [], thresholds: List<Threshold> = [] }
+
+// A `let` line. Its figures aren't worked out until those of all the sheets have been read.
+pub data Definition { place: Place, name: Name, figures: List<Factor> }
 
 pub type Action = add | deduct
 
@@ -59,8 +63,20 @@ pub type Line { place: Place, keyword: Text, rest: Text }
 // `open_groups` are those that haven't had their `end` yet, with the innermost last.
 type Parser { sheet: Sheet = Sheet {}, open_groups: List<Group> = [] }
 
+// The `let` lines of all the sheets, wherever they stand.
+pub fn definitions(sheets: [List<Line>]) -> List<Definition> {
+  var found = List<Definition>()
+  for lines in sheets {
+    for line in lines {
+      if line.keyword == "let" { found.push(line.definition()) }
+    }
+  }
+
+  found
+}
+
 // Reads the sheets as one. Each is parsed alone, so a group or a trade can't run on into the next.
-pub fn parse_all(sheets: [List<Line>]) -> Sheet {
+pub fn parse_all(sheets: [List<Line>], names: Names) -> Sheet {
   // Each sheet is parsed once, and all of its rows and declarations are kept.
   claim if succeeds {
     parse.calls.size == sheets.size
@@ -69,9 +85,9 @@ pub fn parse_all(sheets: [List<Line>]) -> Sheet {
   }
 
   claim if succeeds { parse never failed }
-  claim before parse(lines) {
+  claim before parse(lines, given) {
     at = parse.calls.size
-    at < sheets.size and lines == sheets[at]
+    at < sheets.size and lines == sheets[at] and identical(given, names)
   }
 
   var combined = Sheet {}
@@ -80,7 +96,7 @@ pub fn parse_all(sheets: [List<Line>]) -> Sheet {
     invariant combined.entries == parse.calls.flat_map(call => call.result?.entries else [])
     invariant combined.trades == parse.calls.flat_map(call => call.result?.trades else [])
 
-    Sheet { trades, entries } = take parse(lines)
+    Sheet { trades, entries } = take parse(lines, names)
     combined.trades.append(trades)
     combined.entries.append(entries)
   }
@@ -88,31 +104,31 @@ pub fn parse_all(sheets: [List<Line>]) -> Sheet {
   combined
 }
 
-fn parse(lines: [Line]) -> Sheet {
+fn parse(lines: [Line], names: Names) -> Sheet {
   // A line that can't be understood, or is out of place, is never skipped. Nothing else is refused.
-  claim succeeds == is_well_formed(lines)
+  claim succeeds == is_well_formed(lines, names)
 
   // Each row is there once, in order, inside exactly the `repeat` lines that enclose it.
   claim if succeeds {
-    outline_of(result.entries) == lines.flat_map(line => line.outline())
+    outline_of(result.entries) == lines.flat_map(line => line.outline(names))
   }
 
   // So its multipliers are those of the `repeat` lines above it that haven't yet ended.
   claim if succeeds {
-    rows_of(result.entries, 1) == read_down(lines.flat_map(line => line.outline()), [])
+    rows_of(result.entries, 1) == read_down(lines.flat_map(line => line.outline(names)), [])
   }
 
   // Each item and threshold is there once, and belongs to the nearest trade above it.
-  claim if succeeds { result.declares_as(lines) }
+  claim if succeeds { result.declares_as(lines, names) }
 
   var parser = Parser {}
   for at, line in lines {
-    invariant parser.outline() == lines[..at].flat_map(done => done.outline())
-    invariant parser.sheet.declares_as(lines[..at])
+    invariant parser.outline() == lines[..at].flat_map(done => done.outline(names))
+    invariant parser.sheet.declares_as(lines[..at], names)
     invariant parser.open_groups.size == depth_after(lines[..at]) <= max_nesting
     invariant (parser.sheet.trades.size > 0) == has_trade(lines[..at])
 
-    parser.read_line(line)
+    parser.read_line(line, names)
   }
 
   if parser.open_groups.last() is some(group) {
@@ -123,17 +139,17 @@ fn parse(lines: [Line]) -> Sheet {
   parser.sheet
 }
 
-fn Parser.read_line(edit self, line: Line) {
-  claim if succeeds { @outline() == (old self).outline() + line.outline() }
+fn Parser.read_line(edit self, line: Line, names: Names) {
+  claim if succeeds { @outline() == (old self).outline() + line.outline(names) }
   claim if succeeds {
     every of_items: Bool {
       @sheet.declarations(of_items)
-        == (old @sheet).declarations(of_items) + line.declarations(of_items)
+        == (old @sheet).declarations(of_items) + line.declarations(of_items, names)
     }
   }
 
   claim if old @open_groups.size <= max_nesting {
-    succeeds == line.may_follow(old @open_groups.size, old @sheet.trades.size > 0)
+    succeeds == line.may_follow(old @open_groups.size, old @sheet.trades.size > 0, names)
   }
 
   match line.keyword {
@@ -144,16 +160,17 @@ fn Parser.read_line(edit self, line: Line) {
     }
     "threshold" => {
       edit trade = @sheet.trades.last() else fail line.problem("a threshold needs a trade above it")
-      trade.thresholds.push(line.threshold())
+      trade.thresholds.push(line.threshold(names))
     }
-    "add" => @add_entry(:row(line.row(:add)))
-    "deduct" => @add_entry(:row(line.row(:deduct)))
+    "let" => {}  // This was read beforehand, by `definitions`.
+    "add" => @add_entry(:row(line.row(:add, names)))
+    "deduct" => @add_entry(:row(line.row(:deduct, names)))
     "repeat" => {
       if @open_groups.size == max_nesting {
         fail line.problem("repeats can be nested at most {max_nesting} deep")
       }
 
-      @open_groups.push(line.group())
+      @open_groups.push(line.group(names))
     }
     "end" => {
       if not line.rest.is_empty() { fail line.problem("only a comment may follow 'end'") }
@@ -161,7 +178,8 @@ fn Parser.read_line(edit self, line: Line) {
       @add_entry(:group(group))
     }
     else => fail line.problem(
-      "a line begins with trade, threshold, item, add, deduct, repeat or end, not '{line.keyword}'"
+      "a line begins with trade, threshold, item, let, add, deduct, repeat or end,"
+        + " not '{line.keyword}'"
     )
   }
 }
@@ -224,12 +242,12 @@ fn Line.name_and_value(self, example: Str) -> (Name, Str) {
   (@name(name), value.trim())
 }
 
-fn Line.measurement(self, text: Str) -> Measurement {
-  measurement.parse(text) catch mistake { fail @problem(mistake.message()) }
+fn Line.measurement(self, text: Str, names: Names) -> Measurement {
+  measurement.parse(text, names) catch mistake { fail @problem(mistake.message()) }
 }
 
-fn Line.opening(self, text: Str) -> Measurement {
-  measurement.parse_opening(text) catch mistake { fail @problem(mistake.message()) }
+fn Line.opening(self, text: Str, names: Names) -> Measurement {
+  measurement.parse_opening(text, names) catch mistake { fail @problem(mistake.message()) }
 }
 
 fn Line.item(self) -> Item {
@@ -247,32 +265,48 @@ fn Line.item(self) -> Item {
   Item { place: @place, name, unit }
 }
 
-fn Line.threshold(self) -> Threshold {
-  claim succeeds == (measurement.parse_threshold(@rest) returns _)
+fn Line.threshold(self, names: Names) -> Threshold {
+  claim succeeds == (measurement.parse_threshold(@rest, names) returns _)
   claim if succeeds {
-    measurement.is_written_size(result.size, @rest, measurement.Names()) and result.place == @place
+    measurement.is_written_size(result.size, @rest, names) and result.place == @place
   }
 
-  size = measurement.parse_threshold(@rest) catch mistake { fail @problem(mistake.message()) }
+  size = measurement.parse_threshold(@rest, names) catch mistake {
+    fail @problem(mistake.message())
+  }
+
   Threshold { place: @place, size }
 }
 
-fn Line.row(self, action: Action) -> Row {
+const not_in_a_name = ascii_set(":[]")
+
+fn Line.definition(self) -> Definition {
+  (name, written) = @name_and_value("Height: 2.7 m")
+  if name.text.find_in(not_in_a_name) is not none {
+    fail @problem("the name in a let may have no colon or square bracket")
+  }
+
+  figures = measurement.parse_factors(written) catch mistake { fail @problem(mistake.message()) }
+  Definition { place: @place, name, figures }
+}
+
+fn Line.row(self, action: Action, names: Names) -> Row {
   claim if succeeds {
-    @has_figures(Measurement { times: result.times, size: result.size })
+    @has_figures(Measurement { times: result.times, size: result.size }, names)
       and result.place == @place
       and result.action == action
       and @names(result.item)
   }
 
   claim if succeeds and action is :deduct {
-    @rest.cut_last(':').1 is some(written) and measurement.parse_opening(written.trim()) returns _
+    @rest.cut_last(':').1 is some(written)
+      and measurement.parse_opening(written.trim(), names) returns _
   }
 
   (item, figures) = @name_and_value("Wall plaster: 4.2 m x 2.7 m")
   Measurement { times, size } = match action {
-    :add => @measurement(figures)
-    :deduct => @opening(figures)
+    :add => @measurement(figures, names)
+    :deduct => @opening(figures, names)
   }
 
   Row { place: @place, action, item, times, size }
@@ -280,16 +314,16 @@ fn Line.row(self, action: Action) -> Row {
 
 // A group's name is only there for the reader. It may have no colon, since a count that was taken
 // for part of it would never be missed.
-fn Line.group(self) -> Group {
+fn Line.group(self, names: Names) -> Group {
   // Nothing that's written after a colon is passed over: all of it goes into the count.
   claim if succeeds {
     @rest.cut(':').1 is some(written)
-      and measurement.parse(written.trim()) returns count
+      and measurement.parse(written.trim(), names) returns count
       and count.times == result.times
   }
 
   claim if succeeds {
-    @has_figures(Measurement { times: result.times, size: Quantity.one() })
+    @has_figures(Measurement { times: result.times, size: Quantity.one() }, names)
       and result.place == @place
   }
 
@@ -298,7 +332,7 @@ fn Line.group(self) -> Group {
   }
 
   (_, figures) = @name_and_value("Floors: 3")
-  Measurement { times, size } = @measurement(figures)
+  Measurement { times, size } = @measurement(figures, names)
   if size.kind is not :count {
     fail @problem("a repeat takes a count, not {size.kind.noun}")
   }

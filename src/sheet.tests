@@ -75,7 +75,7 @@ test refusal {
 }
 
 expect refusal("\nWalls: 4 m")
-  == "s:2: a line begins with trade, threshold, item, add, deduct, repeat or end, not 'walls:'"
+  == "s:2: a line begins with trade, threshold, item, let, add, deduct, repeat or end, not 'walls:'"
 
 expect refusal("trade A\nitem Walls: sqm").starts_with("s:2: 'sqm' isn't a unit")
 expect refusal(['\n', 0xb2]) == "s:2: this line isn't UTF-8 text"

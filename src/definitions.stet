@@ -1,0 +1,67 @@
+// Works out what the `let` lines give. They may use one another in any order, but not in a circle.
+import ./measurement { Names }
+import ./sheet { Definition, Problem }
+
+pub fn work_out(definitions: [Definition]) -> Names {
+  positions = positions_by_key(definitions)
+  var names = Names()
+  for at in in_order_of_need(definitions, positions) {
+    definition = definitions[at]
+    value = measurement.value_of_name(definition.figures, names) catch mistake {
+      fail Problem { place: definition.place, message: mistake.message() }
+    }
+
+    names[definition.name.key] = value
+  }
+
+  names
+}
+
+fn positions_by_key(definitions: [Definition]) -> Map<Text, Size> {
+  var positions = Map<Text, Size>()
+  for at, definition in definitions {
+    first = positions.get_or_insert(definition.name.key, at)
+    if first != at {
+      fail Problem {
+        place: definition.place,
+        message: "'{definition.name.text}' is already given at {definitions[first].place.text()}",
+      }
+    }
+  }
+
+  positions
+}
+
+// A definition is `begun` while those that it uses are being put in order.
+type Progress = untouched | begun | done
+
+// Returns the position of each definition, once, after those of all the names that it uses. This
+// keeps its own stack, since a circle may be of any length.
+fn in_order_of_need(definitions: [Definition], positions: Map<Text, Size>) -> List<Size> {
+  var order = List<Size>(), progress = List.filled(definitions.size, Progress.untouched)
+  var waiting = List.filled_by(definitions.size, at => Size(at)).reversed()
+  while waiting.last() is some(at) {
+    definition = definitions[at]
+    if progress[at] is not :untouched {
+      if progress[at] is :begun { order.push(at) }
+      progress[at] = :done
+      _ = waiting.pop()
+      continue
+    }
+
+    progress[at] = :begun
+    for name in measurement.names_in(definition.figures) {
+      used = positions.get(name.key) else continue  // Working it out will say that it's unknown.
+      if progress[used] is :begun {
+        fail Problem {
+          place: definition.place,
+          message: "'{definition.name.text}' depends on itself, through [{name.text}]",
+        }
+      }
+
+      waiting.push(used)
+    }
+  }
+
+  order
+}
