@@ -2,19 +2,36 @@
 import ./measurement { Names }
 import ./sheet { Definition, Problem }
 
+// The most names that may be built one on another, counting both ends.
+const max_chain = 100
+
 pub fn work_out(definitions: [Definition]) -> Names {
   positions = positions_by_key(definitions)
-  var names = Names()
+  var names = Names(), chains = Map<Text, Int>()
   for at in in_order_of_need(definitions, positions) {
     definition = definitions[at]
     value = measurement.value_of_name(definition.figures, names) catch mistake {
       fail Problem { place: definition.place, message: mistake.message() }
     }
 
+    chains[definition.name.key] = longest_chain(definition, chains)
     names[definition.name.key] = value
   }
 
   names
+}
+
+// `chains` has this length for each name that the definition uses.
+fn longest_chain(definition: Definition, chains: Map<Text, Int>) -> Int {
+  below = measurement.names_in(definition.figures).map(name => chains[name.key]).max() else 0
+  if below == max_chain {
+    fail Problem {
+      place: definition.place,
+      message: "names can be built on names in chains of at most {max_chain}",
+    }
+  }
+
+  below + 1
 }
 
 fn positions_by_key(definitions: [Definition]) -> Map<Text, Size> {

@@ -55,3 +55,32 @@ test "a circle of any length is reported at a let in it, and not at one that lea
 
   expect counted(text) == "s:{150 + size}: 'N{149 + size}' depends on itself, through [N150]"
 }
+
+// N1 is 1, and each name after it is one more.
+fn chain(size: Int) -> List<Text> {
+  List.filled_by(size, at => if at == 0 { "let N1: 1" } else { "let N{at + 1}: ([N{at}] + [N1])" })
+}
+
+test "a chain may have 100 names, in either order" {
+  expect counted("add A: [N100]\n" + each(chain(100), chain(100).reversed()).join("\n")) == "100"
+
+  message = "names can be built on names in chains of at most 100"
+  size = each(101, 300)
+  expect counted(chain(size).join("\n")) == "s:101: {message}"
+  expect counted(chain(size).reversed().join("\n")) == "s:{size - 100}: {message}"
+}
+
+test "each line has its own 100 levels of brackets" {
+  (open, close) = ("(".repeat(100), ")".repeat(100))
+  expect counted("let A: {open}7{close}\nlet B: {open}[A]{close}\nadd C: {open}[B]{close}") == "7"
+}
+
+test "a name's multiplier may have 18 digits, and a row's or a length's may have more" {
+  nines = "9".repeat(18)
+  expect counted("let A: {nines}\nadd B: 100 x [A]") == "{nines}00"
+  expect counted("let A: (10 x {nines} x 1 m + 0 m)\nadd B: [A]") == "1"
+  expect counted("let A: (10 x {nines} - 9 x {nines})\nadd B: [A]") == nines
+  too_large = each("([A] + 1)", "[A] x [A]", "2 x [A] x 1 m", "1000000000000000000")
+  expect counted("let A: {nines}\nlet B: {too_large}")
+    == "s:2: a name's multiplier may have at most 18 digits"
+}

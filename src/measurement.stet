@@ -46,6 +46,7 @@ pub type Mistake =
   | mixed_sum
   | sum_below_zero
   | too_many_dimensions
+  | multiplier_too_large
   | multiplier_in_opening
   | multiplier_in_threshold
   | count_as_threshold
@@ -70,6 +71,7 @@ pub fn Mistake.message(self) -> Text {
     :mixed_sum => "a sum can't mix lengths and counts; give each length its unit"
     :sum_below_zero => "this sum ends below zero"
     :too_many_dimensions => "these dimensions multiply to more than a volume"
+    :multiplier_too_large => "a name's multiplier may have at most 18 digits"
     :multiplier_in_opening =>
       "a sum in a deduction is one side of one opening, so only a term that's taken away may have a"
         + " count; write each length out, or give each opening its own row"
@@ -130,8 +132,18 @@ pub fn parse_threshold(text: Str, names: Names = Names()) -> Quantity {
   Value.product(values).size
 }
 
+// With no limit, each name in a chain could square the multiplier of the one before it.
+const max_multiplier_of_name: u64 = 999_999_999_999_999_999
+
 // What the figures of a `let` come to.
-pub fn value_of_name(factors: [Factor], names: Names) -> Value { Value.of(factors, names) }
+pub fn value_of_name(factors: [Factor], names: Names) -> Value {
+  value = Value.of(factors, names)
+  if value.times.compare(Nat.from_u64(max_multiplier_of_name)) > 0 {
+    fail Mistake.multiplier_too_large
+  }
+
+  value
+}
 
 fn Value.of(factors: [Factor], names: Names) -> Value {
   claim succeeds == meaning_of(factors, names).is_sound
