@@ -185,6 +185,205 @@ test "sheets that each begin with a byte-order mark may be joined" with scenario
   })
 }
 
+test "names stand in rows, repeats, thresholds and other names, on any sheet" with scenarios {
+  with_tool(() => {
+    write_file(
+      "rooms.txt",
+      """
+        trade Plastering
+        threshold [Small] x 1 m
+        item Plaster: m2
+        trade Joinery
+        threshold 0 m
+        item Skirting: m
+        item Doors: nr
+        repeat Rooms: ([East rooms] + 4 - 1)
+          let Girth: 2 x (4.2 m + 3.1 m)
+          add Plaster: [Girth] x [storey  HEIGHT]
+          deduct Plaster: [Doors]
+          deduct Plaster: [Vents]
+          add Skirting: [Girth]
+          deduct Skirting: [Box frame (ex-works)]
+          add Doors: 1
+        end
+        add Skirting: [Girth]
+        """,
+    )
+    write_file(
+      "sizes.txt",
+      """
+        let Doors: [Box frame (ex-works)] x 2.1 m
+        let Box frame (ex-works): (838 mm + 31 mm + 31 mm)
+        let Storey height: (3 m - 300 mm)
+        let Vents: 20 x 200 mm x 200 mm
+        let East rooms: 3
+        let Small: 500 mm
+        """,
+    )
+    bill = """
+      Plastering
+        Plaster   225.18  m2
+
+      Joinery
+        Skirting   96.80  m
+        Doors          6  nr
+
+      """
+    expect run_command("rooms.txt sizes.txt") == CommandResult { stdout: bill }
+    expect run_command("sizes.txt rooms.txt") == CommandResult { stdout: bill }
+  })
+}
+
+test "the workings show a sum of counts as a multiplier, and of lengths as a size" with scenarios {
+  with_tool(() => {
+    write_file(
+      "a.txt",
+      """
+        trade Plastering
+        threshold 0.5 m2
+        item Plaster: m2
+        let Wall: 215 mm
+        add Plaster: (2 x 10 m + 2 x 6 m - 4 x [Wall]) x 3 m
+        deduct Plaster: (20 x 200 mm) x 200 mm
+        deduct Plaster: (12 + 8) x (400 mm + 100 mm) x 1 m
+        deduct Plaster: 2 x (6 m - 2 x [Wall]) x 1 m
+        """,
+    )
+    bill = """
+      Plastering
+        Plaster     82.28  m2
+          a.txt:5   93.42      add 1 x 93.42
+          a.txt:6    0.00      ignore 20 x 0.04, not over the threshold
+          a.txt:7    0.00      ignore 20 x 0.50, not over the threshold
+          a.txt:8  -11.14      deduct 2 x 5.57
+
+      """
+    expect run_command("--workings a.txt") == CommandResult { stdout: bill }
+  })
+}
+
+test "a name is worked out once, however often it's used" with scenarios {
+  with_tool(() => {
+    var fence = """
+      trade Fencing
+      item Wire: m
+      item Rail: ft
+      add Wire: [L50]
+      add Rail: (1 in - 2 ft + 2 x 8 ft 3 in)
+      add Rail: (1 ft - 304.8 mm)
+
+      """
+    for n in reverse 0..50 { fence.add("let L{n + 1}: ([L{n}] + [L{n}])\n") }
+    fence.add("let L0: 1 mm\n")
+    bill = "Fencing\n  Wire   1125899906842.62  m\n  Rail              14.58  ft\n"
+    expect run_command("", input: fence) == CommandResult { stdout: bill }
+  })
+}
+
+fn expect_refusal(arguments: Str, message: Str) {
+  expect run_command(arguments) == CommandResult { exit_code: 1, stderr: "{message}\n" }
+}
+
+test "a count that a name brings into a sum stops the bill at the deduction" with scenarios {
+  with_tool(() => {
+    write_file(
+      "a.txt",
+      """
+        trade Plastering
+        threshold 0.5 m2
+        item Plaster: m2
+        let Vents: 20 x 200 mm
+        let Run: ([Vents] + 600 mm)
+        add Plaster: [Run] x 3 m
+        deduct Plaster: [Run] x 200 mm
+        """,
+    )
+    expect_refusal(
+      "a.txt",
+      "a.txt:7: a sum in a deduction is one side of one opening, so only a term that's taken away"
+        + " may have a count; write each length out, or give each opening its own row",
+    )
+  })
+}
+
+test "areas keep rows of their own" with scenarios {
+  with_tool(() => {
+    write_file(
+      "a.txt",
+      """
+        trade Plastering
+        threshold 0.5 m2
+        item Plaster: m2
+        let Vent: 200 mm x 200 mm
+        add Plaster: (4 m x 3 m - [Vent])
+        """,
+    )
+    expect_refusal("a.txt", "a.txt:5: an area can't be a term of a sum; give each one its own row")
+  })
+}
+
+test "a mistake in a name stops the bill, even if nothing uses it" with scenarios {
+  with_tool(() => {
+    write_file(
+      "a.txt",
+      """
+        trade Joinery
+        item Skirting: m
+        add Skirting: 20 m
+        let Girth: 2 x (4 + 3 m)
+        """,
+    )
+    expect_refusal(
+      "a.txt",
+      "a.txt:4: a sum can't mix lengths and counts; give each length its unit",
+    )
+  })
+}
+
+test "a circle, or a name given twice, stops the bill at one of its own lines" with scenarios {
+  with_tool(() => {
+    write_file(
+      "a.txt",
+      """
+        trade Joinery
+        item Skirting: m
+        let Girth: 2 x ([Length] + 3 m)
+        add Skirting: [Girth]
+        """,
+    )
+    write_file(
+      "b.txt",
+      """
+        let Length: ([Width] + 1 m)
+        let Width: ([Length] - 1 m)
+        """,
+    )
+    expect_refusal("a.txt b.txt", "b.txt:2: 'Width' depends on itself, through [Length]")
+
+    write_file("c.txt", "let GIRTH: 14 m")
+    expect_refusal("a.txt c.txt", "c.txt:1: 'GIRTH' is already given at a.txt:3")
+  })
+}
+
+test "a count that a name brings into a threshold stops the bill there" with scenarios {
+  with_tool(() => {
+    write_file(
+      "a.txt",
+      """
+        let Gap: (1 m - 2 x 250 mm)
+        trade Joinery
+        threshold [Gap]
+        item Skirting: m
+        add Skirting: 20 m
+        """,
+    )
+    expect_refusal(
+      "a.txt",
+      "a.txt:3: a threshold takes no multiplier; give each figure a unit of length, area or volume",
+    )
+  })
+}
+
 test "a group or a trade ends with its sheet" with scenarios {
   with_tool(() => {
     write_file("open", "repeat Floors: 2")
