@@ -18,12 +18,14 @@ table Work | trade: Trade | sides: Size | unit: Str | unit_side: Int | places: S
   render   | :plastering  | 2           | "yd2"     | 9144           | 2
 }
 
-table Side | written: Str | size: Int {
-  half     | "50 cm"      | 5000
-  whole    | "1 m"        | 10_000
-  small    | "205mm"      | 2050
-  imperial | "1 ft 8 in"  | 5080
-  long     | "5 yd"       | 45_720
+table Side | written: Str                | size: Int {
+  half     | "50 cm"                     | 5000
+  whole    | "1 m"                       | 10_000
+  small    | "205mm"                     | 2050
+  imperial | "1 ft 8 in"                 | 5080
+  long     | "5 yd"                      | 45_720
+  summed   | "(1 m + 2 ft - 2 x 205 mm)" | 11_996
+  named    | "[Storey]"                  | 27_000
 }
 
 // These are chosen so that some openings tie with them, and so that two trades disagree.
@@ -37,8 +39,12 @@ table threshold_of(trade: Trade, sides: Size) -> (Str, Int) {
 }
 
 type Copies = Int where 0 <= it <= 3
-data Measured { work: Work, is_opening: Bool, copies: Copies, sides: [Side; 3] }
-type Step = row(Measured) | repeat(Copies) | end | declare(Work) | next_sheet
+
+// Figures mean the same in any of these forms. A name is given just before its use, or at the end.
+type Form = plain | bracketed | named_before | named_after
+
+data Measured { work: Work, is_opening: Bool, copies: Copies, sides: [Side; 3], form: Form }
+type Step = row(Measured) | repeat(Copies, Form) | end | declare(Work) | next_sheet
 
 // The model's list can triple with each group, so sheets are kept short and shallow.
 type Steps = List<Step> where it.size <= 24
@@ -50,6 +56,8 @@ data Written { place: Text, work: Work, size: Int, sign: Int }
 data Model {
   sheets: List<List<Text>> = [[]],    // the lines of each
   declared: Map<Work, Text> = Map(),  // the place of each item's first declaration
+  last_lines: List<Text> = ["let Storey: (3 m - [Floor])", "let Floor: 300 mm"],
+  names: Int = 0,
   rows: List<Written> = [],
   pieces: List<Size> = [],                 // an index into `rows` for each wall and each opening
   open_groups: List<(Size, Copies)> = [],  // where each one's pieces start, and its multiplier
@@ -62,6 +70,18 @@ fn Model.write(edit self, line: Str) -> Text {
   "sheet{last}:{@sheets[last].size}"
 }
 
+fn Model.in_form(edit self, form: Form, figures: Str) -> Text {
+  @names += 1
+  match form {
+    :plain => return figures
+    :bracketed => return "({figures})"
+    :named_before => _ = @write("let Box {@names}: {figures}")
+    :named_after => @last_lines.push("let Box {@names}: {figures}")
+  }
+
+  "[box {@names}]"
+}
+
 fn Model.declare(edit self, work: Work) {
   _ = @write("trade {work.trade.name}")
   place = @write("item {work.name}: {work.unit}")
@@ -72,9 +92,9 @@ fn Model.declare(edit self, work: Work) {
 fn Model.measure(edit self, row: Measured) {
   work = row.work
   sides = row.sides[..work.sides]
-  figures = sides.map(side => " x {side.written}").join("")
+  figures = @in_form(row.form, "{row.copies}" + sides.map(side => " x {side.written}").join(""))
   keyword = if row.is_opening { "deduct" } else { "add" }
-  place = @write("{keyword} {work.name}: {row.copies}{figures}")
+  place = @write("{keyword} {work.name}: {figures}")
 
   var size = 1
   for side in sides { size *= side.size }
@@ -87,8 +107,9 @@ fn Model.measure(edit self, row: Measured) {
 fn Model.follow(edit self, step: Step) {
   match step {
     :row(row) => @measure(row)
-    :repeat(copies) => if @open_groups.size < max_open_groups {
-      _ = @write("repeat Rooms: {copies}")
+    :repeat(copies, form) => if @open_groups.size < max_open_groups {
+      figures = @in_form(form, if form is :plain { "{copies}" } else { "({copies} - 2 + 2)" })
+      _ = @write("repeat Rooms: {figures}")
       @open_groups.push((@pieces.size, copies))
     }
     :end => if @open_groups.pop() is some((start, copies)) {
@@ -108,6 +129,7 @@ fn Model.follow(edit self, step: Step) {
 fn Model.finish(edit self) {
   @follow(:next_sheet)
   for work in Work.all { @declare(work) }
+  for line in replace(edit @last_lines, []) { _ = @write(line) }
 }
 
 // Saves the sheets, and runs the command on them all.
@@ -201,17 +223,21 @@ test "the bill matches one with every copy written out" (steps: Steps) with scen
 }
 
 // Each of these is one bad line, with the start of its error.
-table Mistake     | line: Str                    | message: Str {
-  area_for_volume | "add fill: 4 m x 3 m"        | "this row is an area, but 'fill' is a volume"
-  count_for_area  | "add paint: 0 x 3"           | "this row is a count, but 'paint' is an area"
-  small_length    | "deduct plaster: 1 mm"       | "this row is a length, but 'plaster' is an area"
-  undeclared      | "add plasters: 1 m2"         | "no item line declares 'plasters'"
-  no_threshold    | "deduct cuts: 1 m"           | "the trade of 'cuts' has no threshold"
-  no_keyword      | "plaster: 1 m2"              | "a line begins with"
-  no_unit         | "add plaster: 4.2 x 2.7 m"   | "'4.2' needs a unit"
-  multiplier      | "threshold 200 x 200 mm"     | "a threshold takes no multiplier"
-  count_threshold | "threshold 1 nr"             | "a size needs its unit"
-  hidden_row      | "// hall\radd plaster: 1 m2" | "lines have to end with LF or CR LF"
+table Mistake     | line: Str                         | message: Str {
+  area_for_volume | "add fill: 4 m x 3 m"             | "this row is an area, but 'fill' is a volume"
+  count_for_area  | "add paint: 0 x 3"                | "this row is a count, but 'paint' is an area"
+  small_length    | "deduct plaster: 1 mm"            | "this row is a length, but 'plaster' is an area"
+  undeclared      | "add plasters: 1 m2"              | "no item line declares 'plasters'"
+  no_threshold    | "deduct cuts: 1 m"                | "the trade of 'cuts' has no threshold"
+  no_keyword      | "plaster: 1 m2"                   | "a line begins with"
+  no_unit         | "add plaster: 4.2 x 2.7 m"        | "'4.2' needs a unit"
+  multiplier      | "threshold 200 x 200 mm"          | "a threshold takes no multiplier"
+  count_threshold | "threshold 1 nr"                  | "a size needs its unit"
+  unknown_name    | "add plaster: [Wall]"             | "no let line gives 'Wall'"
+  circle          | "let Wall: [Wall]"                | "'Wall' depends on itself"
+  unused_name     | "let Wall: (1 m - [Storey])"      | "this sum ends below zero"
+  summed_vents    | "deduct cornice: (2 x 1 m + 1 m)" | "a sum in a deduction is one side"
+  hidden_row      | "// hall\radd plaster: 1 m2"      | "lines have to end with LF or CR LF"
 }
 
 test "one bad line stops the bill, wherever it is" (before: Steps, mistake: Mistake, after: Steps)
