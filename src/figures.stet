@@ -134,7 +134,8 @@ fn parse_figure(text: Str) -> (Quantity, Unit, Str) {
   if number.is_empty() { fail Mistake.bad_number(text) }
 
   after_number = unicode.trim(text[number.size..])
-  symbol = unicode.words(after_number).first() else ""
+  var input = scan.new(after_number)
+  symbol = input.eat_chars_while(c => not c.is_space())
   unit: Unit = if symbol.is_empty() {
     :nr
   } else {
@@ -146,5 +147,5 @@ fn parse_figure(text: Str) -> (Quantity, Unit, Str) {
     fail if is_fraction { Mistake.fractional_count(number) } else { Mistake.bad_number(text) }
   }
 
-  (figure, unit, unicode.trim(after_number[symbol.size..]))
+  (figure, unit, unicode.trim(input.rest))
 }

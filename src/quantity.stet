@@ -50,8 +50,14 @@ pub fn Unit.symbol(self) -> Str {
 }
 
 pub fn Unit.from_symbol(symbol: Str) -> Unit? {
-  plain = symbol.replace("²", "2").replace("³", "3")
-  Unit.all.first_where(unit => unit.symbol() == plain)
+  // Nearly every figure comes through here, and few have a raised digit that's worth a copy.
+  if symbol.is_ascii() { return Unit.from_plain_symbol(symbol) }
+
+  Unit.from_plain_symbol(symbol.replace("²", "2").replace("³", "3"))
+}
+
+fn Unit.from_plain_symbol(symbol: Str) -> Unit? {
+  Unit.all.first_where(unit => unit.symbol() == symbol)
 }
 
 // The units by their legal definitions, which don't use the table above.
