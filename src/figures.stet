@@ -1,11 +1,13 @@
 // Splits the figures on a line into factors, without working anything out.
 part of measurement
 
-// Figures are a list of these, which are multiplied together.
+// These are multiplied together.
+pub type Factors = List<Factor> where it.size > 0
+
 pub type Factor = figure(Quantity) | name(Name) | brackets(List<Term>)
 
 // Brackets with no + or - of their own hold a single term, which isn't taken away.
-pub data Term { is_taken_away: Bool, factors: List<Factor> }
+pub data Term { is_taken_away: Bool, factors: Factors }
 
 const max_bracket_depth = 100
 
@@ -16,7 +18,7 @@ fn is_times_sign(c: Char) -> Bool { c is 'x' | 'X' | '*' | '×' }
 
 fn ends_a_figure(c: Char) -> Bool { is_times_sign(c) or c is '(' | ')' | '[' | ']' | '+' | '-' }
 
-pub fn parse_factors(text: Str) -> List<Factor> {
+pub fn parse_factors(text: Str) -> Factors {
   var input = scan.new(text)
   factors = read_factors(edit input, depth: 0)
   if not input.is_at_end() { fail unexpected(input) }
@@ -39,7 +41,7 @@ pub fn names_in(factors: [Factor]) -> List<Name> {
 }
 
 // `depth` is how many round brackets are open.
-fn read_factors(edit input: Scanner, depth: Int) -> List<Factor> {
+fn read_factors(edit input: Scanner, depth: Int) -> Factors {
   var factors = List<Factor>()
   loop {
     skip_spaces(edit input)

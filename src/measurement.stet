@@ -20,9 +20,10 @@ pub type Value {
   is_lone_figure: Bool = false,
 }
   // A count has no size of its own, so all of it is in `times`.
-  claim if @size.kind is :count { @size.ticks.value() == 1 }
+  claim if @size.kind is :count { @size.ticks.value() == 1 and @has_multiplier }
   claim @has_multiplier or @times.value() == 1
   claim @has_count or not @has_multiplier
+  claim if @is_lone_figure { @has_count == (@size.kind is :count) }
 
 // What each name stands for, by its key.
 pub type Names = Map<Text, Value>
@@ -122,6 +123,8 @@ pub fn parse_threshold(text: Str, names: Names = Names()) -> Quantity {
   claim if succeeds { is_written_size(result, text, names) }
 
   values = values_of(parse_factors(text), names)
+  spec meanings = values.map(value => value.meaning())
+  prove if values.size == 1 { product_of(meanings) == meanings[0] }
   if values is [only] and only.is_lone_figure and only.times.is_zero() {
     return Quantity { kind: :count, ticks: Nat.zero() }
   }
@@ -136,7 +139,11 @@ pub fn parse_threshold(text: Str, names: Names = Names()) -> Quantity {
 const max_multiplier_of_name: u64 = 999_999_999_999_999_999
 
 // What the figures of a `let` come to.
-pub fn value_of_name(factors: [Factor], names: Names) -> Value {
+pub fn value_of_name(factors: Factors, names: Names) -> Value {
+  spec meaning = meaning_of(factors, names)
+  claim succeeds == (meaning.is_sound and meaning.times < 1_000_000_000_000_000_000)
+  claim if succeeds { result.meaning() == meaning }
+
   value = Value.of(factors, names)
   if value.times.compare(Nat.from_u64(max_multiplier_of_name)) > 0 {
     fail Mistake.multiplier_too_large
@@ -145,7 +152,7 @@ pub fn value_of_name(factors: [Factor], names: Names) -> Value {
   value
 }
 
-fn Value.of(factors: [Factor], names: Names) -> Value {
+fn Value.of(factors: Factors, names: Names) -> Value {
   claim succeeds == meaning_of(factors, names).is_sound
   claim if succeeds { result.meaning() == meaning_of(factors, names) }
 
@@ -153,20 +160,40 @@ fn Value.of(factors: [Factor], names: Names) -> Value {
 }
 
 fn values_of(factors: [Factor], names: Names) -> List<Value> {
-  factors.map(factor => match factor {
+  claim succeeds == every factor in factors { factor.meaning(names).is_sound }
+  claim if succeeds {
+    result.map(value => value.meaning()) == factors.map(factor => factor.meaning(names))
+  }
+
+  factors.map(factor => Value.of_factor(factor, names))
+}
+
+fn Value.of_factor(factor: Factor, names: Names) -> Value {
+  claim succeeds == factor.meaning(names).is_sound
+  claim if succeeds { result.meaning() == factor.meaning(names) }
+
+  match factor {
     :figure(figure) => Value.of_figure(figure)
     :name(name) => names.get(name.key) else fail Mistake.unknown_name(name.text)
     :brackets(terms) => Value.of_brackets(terms, names)
-  })
+  }
 }
 
 fn Value.of_brackets(terms: [Term], names: Names) -> Value {
+  spec whole = brackets_of(terms.map(term => term.meaning(names)))
+  claim succeeds == whole.is_sound
+  claim if succeeds { result.meaning() == whole }
+
   if terms is [only] and not only.is_taken_away { return Value.of(only.factors, names) }
 
-  Value.sum(terms.map(term => Addend {
-    is_taken_away: term.is_taken_away,
-    value: Value.of(term.factors, names),
-  }))
+  Value.sum(terms.map(term => Addend.of(term, names)))
+}
+
+fn Addend.of(term: Term, names: Names) -> Addend {
+  claim succeeds == term.meaning(names).meaning.is_sound
+  claim if succeeds { result.meaning() == term.meaning(names) }
+
+  Addend { is_taken_away: term.is_taken_away, value: Value.of(term.factors, names) }
 }
 
 // A count never makes the thing itself any larger.
@@ -183,8 +210,22 @@ fn Value.of_count(take times: Nat) -> Value {
 }
 
 fn Value.product(values: [Value]) -> Value {
+  proved require values.size > 0
+  spec meanings = values.map(value => value.meaning())
+  claim succeeds == product_of(meanings).is_sound
+  claim if succeeds { result.meaning() == product_of(meanings) }
+
   var times = Nat.from_u64(1), size = Quantity.one()
-  for value in values {
+  for at, value in values {
+    invariant times.value() == product(meanings[..at].map(done => done.times))
+    invariant size.ticks.value() == product(meanings[..at].map(done => done.size))
+    invariant size.kind.dimensions == meanings[..at].sum(done => done.dimensions)
+    invariant if size.kind is :count {
+      size.ticks.value() == 1 and (at == 0 or values[0].has_multiplier)
+    }
+
+    invariant times.value() == 1 or any done in values[..at] { done.has_multiplier }
+
     if value.has_multiplier { times = times.mul(value.times) }
     if value.size.kind is not :count {
       size = size.times(value.size) else fail Mistake.too_many_dimensions
@@ -203,8 +244,15 @@ fn Value.product(values: [Value]) -> Value {
 
 // A sum of counts is a multiplier, and a sum of lengths is one length.
 fn Value.sum(addends: [Addend]) -> Value {
+  spec terms = addends.map(addend => addend.meaning())
+  claim succeeds == sum_of(terms).is_sound
+  claim if succeeds { result.meaning() == sum_of(terms) }
+
   var total = Integer.from_int(0)
-  for addend in addends {
+  for at, addend in addends {
+    invariant total.value() == terms[..at].sum(done => done.amount())
+    invariant every done in addends[..at] { done.value.size.kind is :count | :length }
+
     value = addend.value
     if value.size.kind is :area | :volume { fail Mistake.bad_term(value.size.kind) }
     amount = value.times.mul(value.size.ticks).to_integer()
@@ -213,7 +261,7 @@ fn Value.sum(addends: [Addend]) -> Value {
 
   lengths = addends.count(addend => addend.value.size.kind is :length)
   if 0 < lengths < addends.size { fail Mistake.mixed_sum }
-  if total.negative { fail Mistake.sum_below_zero }
+  if total.compare(Integer.from_int(0)) < 0 { fail Mistake.sum_below_zero }
   if lengths == 0 { return Value.of_count(total.magnitude) }
 
   Value {

@@ -114,6 +114,10 @@ spec fn Value.meaning(self) -> Meaning {
   }
 }
 
+spec fn Addend.meaning(self) -> Signed {
+  Signed { is_taken_away: @is_taken_away, meaning: @value.meaning() }
+}
+
 spec fn Measurement.has_meaning(self, meaning: Meaning) -> Bool {
   @times.value() == meaning.times
     and @size.ticks.value() == meaning.size
@@ -123,6 +127,7 @@ spec fn Measurement.has_meaning(self, meaning: Meaning) -> Bool {
 // The size is just what the text's figures give, and no multiplier is among them. The only count is
 // a zero that's written alone.
 pub spec fn is_written_size(size: Quantity, text: Str, names: Names) -> Bool {
+  opaque
   parse_factors(text) returns factors and {
     meaning = meaning_of(factors, names)
     if size.kind is :count {

@@ -12,7 +12,7 @@ part sheet_rules
 
 import big { Nat }
 import unicode
-import ./measurement { Factor, Measurement, Names }
+import ./measurement { Factors, Measurement, Names }
 import ./name { Name }
 import ./quantity { Quantity, Unit }
 
@@ -33,7 +33,7 @@ pub type Threshold { pub readonly place: Place, pub readonly size: Quantity }
 pub data Trade { name: Name, items: List<Item> = [], thresholds: List<Threshold> = [] }
 
 // A `let` line. Its figures aren't worked out until those of all the sheets have been read.
-pub data Definition { place: Place, name: Name, figures: List<Factor> }
+pub data Definition { place: Place, name: Name, figures: Factors }
 
 pub type Action = add | deduct
 
@@ -65,9 +65,20 @@ type Parser { sheet: Sheet = Sheet {}, open_groups: List<Group> = [] }
 
 // The `let` lines of all the sheets, wherever they stand.
 pub fn definitions(sheets: [List<Line>]) -> List<Definition> {
+  // Each is there once, in order. One that can't be read is never skipped.
+  claim succeeds == every lines in sheets { has_readable_lets(lines) }
+  claim if succeeds { result == sheets.flat_map(lines => definitions_in(lines)) }
+
   var found = List<Definition>()
-  for lines in sheets {
-    for line in lines {
+  for done, lines in sheets {
+    invariant every earlier in sheets[..done] { has_readable_lets(earlier) }
+    invariant found == sheets[..done].flat_map(earlier => definitions_in(earlier))
+
+    spec before = found
+    for at, line in lines {
+      invariant has_readable_lets(lines[..at])
+      invariant found == before + definitions_in(lines[..at])
+
       if line.keyword == "let" { found.push(line.definition()) }
     }
   }
@@ -281,6 +292,14 @@ fn Line.threshold(self, names: Names) -> Threshold {
 const not_in_a_name = ascii_set(":[]")
 
 fn Line.definition(self) -> Definition {
+  claim if succeeds {
+    @rest.cut_last(':').1 is some(after_colon)
+      and measurement.parse_factors(after_colon.trim()) returns factors
+      and result.figures == factors
+      and result.place == @place
+      and @names(result.name)
+  }
+
   (name, written) = @name_and_value("Height: 2.7 m")
   if name.text.find_in(not_in_a_name) is not none {
     fail @problem("the name in a let may have no colon or square bracket")

@@ -149,6 +149,16 @@ spec fn Sheet.declares_as(self, lines: [Line], names: Names) -> Bool {
       == lines.flat_map(line => line.declarations(of_items: false, names))
 }
 
+spec fn Line.definitions(self) -> [Definition] {
+  if @keyword == "let" and @definition() returns definition { [definition] } else { [] }
+}
+
+spec fn has_readable_lets(lines: [Line]) -> Bool {
+  every line in lines { line.keyword != "let" or line.definition() returns _ }
+}
+
+spec fn definitions_in(lines: [Line]) -> [Definition] { lines.flat_map(line => line.definitions()) }
+
 // The line begins with a keyword, and the rest of it can be read as that keyword's. A `let` has
 // been through `definitions`, which stops the bill if it can't be read.
 spec fn Line.is_understood(self, names: Names) -> Bool {
