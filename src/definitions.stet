@@ -1,21 +1,47 @@
 // Works out what the `let` lines give. They may use one another in any order, but not in a circle.
-import ./measurement { Names }
+part definitions_rules
+
+import ./measurement { Factor, Names, meaning_of }
 import ./sheet { Definition, Problem }
 
 // The most names that may be built one on another, counting both ends.
 const max_chain = 100
 
 pub fn work_out(definitions: [Definition]) -> Names {
+  // Each name is given once, and stands for what its figures come to, even if nothing uses it.
+  claim if succeeds { are_distinct(definitions) }
+  claim if succeeds {
+    every definition in definitions { is_kept(definition, result) }
+  }
+
+  claim if succeeds {
+    every key, _ in result {
+      any definition in definitions { definition.name.key == key }
+    }
+  }
+
   positions = positions_by_key(definitions)
+  order = in_order_of_need(definitions, positions)
   var names = Names(), chains = Map<Text, Int>()
-  for at in in_order_of_need(definitions, positions) {
+  for step, at in order {
+    invariant every done in order[..step] { is_kept(definitions[done], names) }
+    invariant every key, _ in names {
+      any done in order[..step] { definitions[done].name.key == key }
+    }
+
+    spec before = names
     definition = definitions[at]
     value = measurement.value_of_name(definition.figures, names) catch mistake {
       fail Problem { place: definition.place, message: mistake.message() }
     }
 
     chains[definition.name.key] = longest_chain(definition, chains)
+    prove not names.has(definition.name.key)
     names[definition.name.key] = value
+    proof measurement.more_names_change_nothing(definition.figures, before, names)
+    prove every done in order[..step] { is_kept(definitions[done], names) } by {
+      measurement.more_names_change_nothing(definitions[done].figures, before, names)
+    }
   }
 
   names
@@ -35,8 +61,13 @@ fn longest_chain(definition: Definition, chains: Map<Text, Int>) -> Int {
 }
 
 fn positions_by_key(definitions: [Definition]) -> Map<Text, Size> {
+  claim succeeds == are_distinct(definitions)
+
   var positions = Map<Text, Size>()
   for at, definition in definitions {
+    invariant every done in 0..at { positions.get(definitions[done].name.key) == done }
+    invariant every key, done in positions { done < at and definitions[done].name.key == key }
+
     first = positions.get_or_insert(definition.name.key, at)
     if first != at {
       fail Problem {
@@ -55,9 +86,22 @@ type Progress = untouched | begun | done
 // Returns the position of each definition, once, after those of all the names that it uses. This
 // keeps its own stack, since a circle may be of any length.
 fn in_order_of_need(definitions: [Definition], positions: Map<Text, Size>) -> List<Size> {
+  claim if succeeds {
+    every at in 0..definitions.size { result.has(at) }
+  }
+
+  claim if succeeds {
+    every step, at in result { at < definitions.size and not result[..step].has(at) }
+  }
+
   var order = List<Size>(), progress = List.filled(definitions.size, Progress.untouched)
   var waiting = List.filled_by(definitions.size, at => Size(at)).reversed()
   while waiting.last() is some(at) {
+    invariant progress.size == definitions.size
+    invariant every one in 0..definitions.size { order.has(one) == (progress[one] is :done) }
+    invariant every one in 0..definitions.size { progress[one] is :done or waiting.has(one) }
+    invariant every step, one in order { one < definitions.size and not order[..step].has(one) }
+
     definition = definitions[at]
     if progress[at] is not :untouched {
       if progress[at] is :begun { order.push(at) }
@@ -68,6 +112,8 @@ fn in_order_of_need(definitions: [Definition], positions: Map<Text, Size>) -> Li
 
     progress[at] = :begun
     for name in measurement.names_in(definition.figures) {
+      invariant every one in 0..definitions.size { progress[one] is :done or waiting.has(one) }
+
       used = positions.get(name.key) else continue  // Working it out will say that it's unknown.
       if progress[used] is :begun {
         fail Problem {

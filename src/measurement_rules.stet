@@ -4,7 +4,7 @@ part of measurement
 // `is_sound` is whether the figures can be worked out. If they can't, the rest says nothing. A
 // count is kept if it's within no term that's taken away. A size is multiplied if a sum of lengths
 // has a kept count, and isn't itself within such a term.
-spec data Meaning {
+pub spec data Meaning {
   is_sound: Bool,
   times: Int,
   size: Int,
@@ -15,11 +15,11 @@ spec data Meaning {
   is_lone_figure: Bool,
 }
 
-spec fn meaning_of(factors: [Factor], names: Names) -> Meaning {
+pub spec fn meaning_of(factors: [Factor], names: Names) -> Meaning {
   product_of(factors.map(factor => factor.meaning(names)))
 }
 
-spec fn Factor.meaning(self, names: Names) -> Meaning {
+pub spec fn Factor.meaning(self, names: Names) -> Meaning {
   match self {
     :figure(figure) => figure_meaning(figure)
     :name(name) => if names.get(name.key) is some(value) { value.meaning() } else { nonsense() }
@@ -29,9 +29,9 @@ spec fn Factor.meaning(self, names: Names) -> Meaning {
 
 spec fn nonsense() -> Meaning { Meaning { ..product_of([]), is_sound: false } }
 
-spec data Signed { is_taken_away: Bool, meaning: Meaning }
+pub spec data Signed { is_taken_away: Bool, meaning: Meaning }
 
-spec fn Term.meaning(self, names: Names) -> Signed {
+pub spec fn Term.meaning(self, names: Names) -> Signed {
   Signed { is_taken_away: @is_taken_away, meaning: meaning_of(@factors, names) }
 }
 
@@ -101,7 +101,7 @@ spec fn product(numbers: [Int]) -> Int {
 
 spec fn Meaning.is_lone_zero(self) -> Bool { @is_lone_figure and @dimensions == 0 and @times == 0 }
 
-spec fn Value.meaning(self) -> Meaning {
+pub spec fn Value.meaning(self) -> Meaning {
   Meaning {
     is_sound: true,
     times: @times.value(),
@@ -138,5 +138,32 @@ pub spec fn is_written_size(size: Quantity, text: Str, names: Names) -> Bool {
         and size.ticks.value() == meaning.size
         and size.kind.dimensions == meaning.dimensions
     }
+  }
+}
+
+// Figures that can be worked out mean the same once more names have been given.
+pub proof fn more_names_change_nothing(factors: [Factor], names: Names, more: Names) {
+  require meaning_of(factors, names).is_sound
+  require every key, value in names { more.get(key) == value }
+  claim meaning_of(factors, more) == meaning_of(factors, names)
+
+  prove every factor in factors { factor.meaning(more) == factor.meaning(names) } by {
+    more_names_change_no_factor(factor, names, more)
+  }
+
+  prove factors.map(factor => factor.meaning(more)) == factors.map(factor => factor.meaning(names))
+}
+
+proof fn more_names_change_no_factor(factor: Factor, names: Names, more: Names) {
+  require factor.meaning(names).is_sound
+  require every key, value in names { more.get(key) == value }
+  claim factor.meaning(more) == factor.meaning(names)
+
+  if factor is :brackets(terms) {
+    prove every term in terms { term.meaning(more) == term.meaning(names) } by {
+      more_names_change_nothing(term.factors, names, more)
+    }
+
+    prove terms.map(term => term.meaning(more)) == terms.map(term => term.meaning(names))
   }
 }

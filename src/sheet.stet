@@ -172,6 +172,9 @@ fn Parser.read_line(edit self, line: Line, names: Names) {
     "threshold" => {
       edit trade = @sheet.trades.last() else fail line.problem("a threshold needs a trade above it")
       trade.thresholds.push(line.threshold(names))
+      prove @sheet.declarations(of_items: true) == (old @sheet).declarations(of_items: true)
+      prove @sheet.declarations(of_items: false)
+        == (old @sheet).declarations(of_items: false) + line.declarations(of_items: false, names)
     }
     "let" => {}  // This was read beforehand, by `definitions`.
     "add" => @add_entry(:row(line.row(:add, names)))
