@@ -167,3 +167,95 @@ proof fn more_names_change_no_factor(factor: Factor, names: Names, more: Names) 
     prove terms.map(term => term.meaning(more)) == terms.map(term => term.meaning(names))
   }
 }
+
+// The size that figures would have if every count, and every term that's taken away, were struck
+// out. A name is taken at its size, so to see inside one, write it out.
+spec fn struck_out(factors: [Factor], names: Names) -> Int {
+  product(factors.map(factor => factor.struck_out(names)))
+}
+
+spec fn Factor.struck_out(self, names: Names) -> Int {
+  if @meaning(names).dimensions == 0 { return 1 }
+  :brackets(terms) = self else return @meaning(names).size
+  terms.sum(term => if term.is_taken_away { 0 } else { struck_out(term.factors, names) })
+}
+
+// No count ever makes an opening larger, wherever it's written: not even one that's taken away
+// twice.
+pub proof fn counts_never_enlarge_an_opening(text: Str, names: Names) {
+  claim if parse_opening(text, names) returns opening {
+    parse_factors(text) returns factors and opening.size.ticks.value() <= struck_out(factors, names)
+  }
+
+  if parse_factors(text) returns factors { factors_stay_within(factors, names) }
+}
+
+spec fn Meaning.stays_within(self, limit: Int) -> Bool {
+  if @is_sound {
+    @times >= 0
+      and @size >= 0
+      and @dimensions >= 0
+      and (@dimensions > 0 or @size == 1)
+      and (@has_kept_count or @times == 1 and not @has_multiplied_size)
+      and (@has_multiplied_size or @size <= limit)
+  }
+}
+
+proof fn factors_stay_within(factors: [Factor], names: Names) {
+  claim meaning_of(factors, names).stays_within(struck_out(factors, names))
+
+  prove every factor in factors {
+    factor.meaning(names).stays_within(factor.struck_out(names))
+  } by {
+    factor_stays_within(factor, names)
+  }
+
+  product_stays_within(
+    factors.map(factor => factor.meaning(names)),
+    factors.map(factor => factor.struck_out(names)),
+  )
+}
+
+proof fn factor_stays_within(factor: Factor, names: Names) {
+  claim factor.meaning(names).stays_within(factor.struck_out(names))
+
+  :brackets(terms) = factor else return
+  prove every term in terms {
+    meaning_of(term.factors, names).stays_within(struck_out(term.factors, names))
+  } by {
+    factors_stay_within(term.factors, names)
+  }
+
+  spec signed = terms.map(term => term.meaning(names))
+  spec whole = sum_of(signed)
+  if whole.is_sound and whole.dimensions == 1 and not whole.has_multiplied_size {
+    prove every term in terms {
+      term.meaning(names).amount()
+        <= if term.is_taken_away { 0 } else { struck_out(term.factors, names) }
+    }
+
+    prove signed.sum(term => term.amount()) == terms.sum(term => term.meaning(names).amount())
+    prove whole.size
+      <= terms.sum(term => if term.is_taken_away { 0 } else { struck_out(term.factors, names) })
+  }
+}
+
+proof fn product_stays_within(factors: [Meaning], limits: [Int]) {
+  require factors.size == limits.size,
+    every at, factor in factors { factor.stays_within(limits[at]) }
+  claim product_of(factors).stays_within(product(limits))
+
+  if factors.size > 0 {
+    spec last = factors.size - 1
+    product_stays_within(factors[..last], limits[..last])
+    prove factors.map(factor => factor.times)[..last] == factors[..last].map(factor => factor.times)
+    prove factors.map(factor => factor.size)[..last] == factors[..last].map(factor => factor.size)
+    prove product_of(factors).times == product_of(factors[..last]).times * factors[last].times
+    prove product_of(factors).size == product_of(factors[..last]).size * factors[last].size
+    prove product_of(factors).dimensions
+      == product_of(factors[..last]).dimensions + factors[last].dimensions
+    prove if product_of(factors).is_sound {
+      product_of(factors[..last]).is_sound and factors[last].is_sound
+    }
+  }
+}
