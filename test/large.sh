@@ -1,5 +1,6 @@
 #!/bin/sh
-# Runs the built program, $PROGRAM, on a long sheet, a wide one, a deep one and many alike.
+# Runs the built program, $PROGRAM, on a long sheet, a wide one, a deep one and many alike, and on
+# the longest chains and sums.
 set -eu
 
 # Compares the bill's last line, with its padding removed.
@@ -51,3 +52,39 @@ awk 'BEGIN {
 }'
 timeout 60 "$PROGRAM" rules rooms/* > bill || { echo "rooms: failed or took a minute"; exit 1; }
 grep -q 'Plaster  *20000.00  m2$' bill
+
+# The longest chain, with the deepest brackets on each line. Written out, it has 2 to the power 99
+# terms.
+cp rules chain
+awk 'BEGIN {
+  for (n = 0; n < 100; n++) { opens = opens "("; closes = closes ")" }
+  print "add Plaster: [L100] x 1 m"
+  for (n = 100; n > 1; n--) print "let L" n ": " opens "[L" (n - 1) "] + [L" (n - 1) "]" closes
+  print "let L1: 1 m"
+}' >> chain
+expect_total chain 'Plaster 633825300114114700748351602688.00 m2'
+
+# One name that's the sum of 100,000 others, which are given after it.
+cp rules names
+awk 'BEGIN {
+  printf "add Plaster: [Girth] x 1 m\nlet Girth: (0 m"
+  for (n = 1; n <= 100000; n++) printf " + [Wall %d]", n
+  print ")"
+  for (n = 1; n <= 100000; n++) print "let Wall " n ": " n " mm"
+}' >> names
+expect_total names 'Plaster 5000050.00 m2'
+
+# What's far beyond the limits is a mistake like any other, and doesn't use up the stack.
+expect_mistake() {
+  code=0
+  "$PROGRAM" "$1" > bill 2> err || code=$?
+  [ "$code" = 1 ] && grep -qF "$2" err || { echo "$1: exit code $code: $(cat err)"; exit 1; }
+}
+
+awk 'BEGIN { for (n = 1; n < 100000; n++) print "let N" n ": [N" (n + 1) "]" }' > links
+{ cat links; echo 'let N100000: 1'; } > too_long
+expect_mistake too_long 'too_long:99900: names can be built on names in chains of at most 100'
+{ cat links; echo 'let N100000: [N1]'; } > circle
+expect_mistake circle "circle:100000: 'N100000' depends on itself"
+awk 'BEGIN { printf "let A: "; for (n = 0; n < 1000000; n++) printf "(" }' > too_deep
+expect_mistake too_deep 'too_deep:1: brackets can be nested at most 100 deep'
