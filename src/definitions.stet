@@ -36,7 +36,6 @@ pub fn work_out(definitions: [Definition]) -> Names {
     }
 
     chains[definition.name.key] = longest_chain(definition, chains)
-    prove not names.has(definition.name.key)
     names[definition.name.key] = value
     proof measurement.more_names_change_nothing(definition.figures, before, names)
     prove every done in order[..step] { is_kept(definitions[done], names) } by {
@@ -65,7 +64,6 @@ fn positions_by_key(definitions: [Definition]) -> Map<Text, Size> {
 
   var positions = Map<Text, Size>()
   for at, definition in definitions {
-    invariant every done in 0..at { positions.get(definitions[done].name.key) == done }
     invariant every key, done in positions { done < at and definitions[done].name.key == key }
 
     first = positions.get_or_insert(definition.name.key, at)
@@ -97,10 +95,9 @@ fn in_order_of_need(definitions: [Definition], positions: Map<Text, Size>) -> Li
   var order = List<Size>(), progress = List.filled(definitions.size, Progress.untouched)
   var waiting = List.filled_by(definitions.size, at => Size(at)).reversed()
   while waiting.last() is some(at) {
-    invariant progress.size == definitions.size
+    // A definition goes into the order when it's done, and until then it's always waiting.
     invariant every one in 0..definitions.size { order.has(one) == (progress[one] is :done) }
     invariant every one in 0..definitions.size { progress[one] is :done or waiting.has(one) }
-    invariant every step, one in order { one < definitions.size and not order[..step].has(one) }
 
     definition = definitions[at]
     if progress[at] is not :untouched {
@@ -112,8 +109,6 @@ fn in_order_of_need(definitions: [Definition], positions: Map<Text, Size>) -> Li
 
     progress[at] = :begun
     for name in measurement.names_in(definition.figures) {
-      invariant every one in 0..definitions.size { progress[one] is :done or waiting.has(one) }
-
       used = positions.get(name.key) else continue  // Working it out will say that it's unknown.
       if progress[used] is :begun {
         fail Problem {

@@ -71,8 +71,6 @@ proof fn factors_mean_the_same(long: [Factor], short: [Factor], given: [Definiti
   prove every at in 0..long.size { long[at].meaning(names) == short[at].meaning(names) } by {
     factor_means_the_same(long[at], short[at], given, names)
   }
-
-  prove long.map(factor => factor.meaning(names)) == short.map(factor => factor.meaning(names))
 }
 
 proof fn factor_means_the_same(long: Factor, short: Factor, given: [Definition], names: Names) {
@@ -101,8 +99,6 @@ proof fn factor_means_the_same(long: Factor, short: Factor, given: [Definition],
       } by {
         factors_mean_the_same(terms[at].factors, short_terms[at].factors, given, names)
       }
-
-      prove terms.map(term => term.meaning(names)) == short_terms.map(term => term.meaning(names))
     }
   }
 }

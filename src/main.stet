@@ -70,7 +70,6 @@ fn read_sheets(files: [cli.File]) -> List<List<Line>> {
   var sheets = List<List<Line>>()
   for at, file in files {
     invariant sheet.split_lines.calls.size == at
-    invariant sheets == sheet.split_lines.calls.map(call => call.result else [])
 
     contents = io.read(file.path())
     sheets.push(sheet.split_lines(file.text(), contents))

@@ -150,8 +150,6 @@ pub proof fn more_names_change_nothing(factors: [Factor], names: Names, more: Na
   prove every factor in factors { factor.meaning(more) == factor.meaning(names) } by {
     more_names_change_no_factor(factor, names, more)
   }
-
-  prove factors.map(factor => factor.meaning(more)) == factors.map(factor => factor.meaning(names))
 }
 
 proof fn more_names_change_no_factor(factor: Factor, names: Names, more: Names) {
@@ -163,8 +161,6 @@ proof fn more_names_change_no_factor(factor: Factor, names: Names, more: Names) 
     prove every term in terms { term.meaning(more) == term.meaning(names) } by {
       more_names_change_nothing(term.factors, names, more)
     }
-
-    prove terms.map(term => term.meaning(more)) == terms.map(term => term.meaning(names))
   }
 }
 
@@ -233,10 +229,6 @@ proof fn factor_stays_within(factor: Factor, names: Names) {
       term.meaning(names).amount()
         <= if term.is_taken_away { 0 } else { struck_out(term.factors, names) }
     }
-
-    prove signed.sum(term => term.amount()) == terms.sum(term => term.meaning(names).amount())
-    prove whole.size
-      <= terms.sum(term => if term.is_taken_away { 0 } else { struck_out(term.factors, names) })
   }
 }
 
@@ -249,11 +241,8 @@ proof fn product_stays_within(factors: [Meaning], limits: [Int]) {
     spec last = factors.size - 1
     product_stays_within(factors[..last], limits[..last])
     prove factors.map(factor => factor.times)[..last] == factors[..last].map(factor => factor.times)
-    prove factors.map(factor => factor.size)[..last] == factors[..last].map(factor => factor.size)
     prove product_of(factors).times == product_of(factors[..last]).times * factors[last].times
     prove product_of(factors).size == product_of(factors[..last]).size * factors[last].size
-    prove product_of(factors).dimensions
-      == product_of(factors[..last]).dimensions + factors[last].dimensions
     prove if product_of(factors).is_sound {
       product_of(factors[..last]).is_sound and factors[last].is_sound
     }

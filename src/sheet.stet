@@ -70,10 +70,7 @@ pub fn definitions(sheets: [List<Line>]) -> List<Definition> {
   claim if succeeds { result == sheets.flat_map(lines => definitions_in(lines)) }
 
   var found = List<Definition>()
-  for done, lines in sheets {
-    invariant every earlier in sheets[..done] { has_readable_lets(earlier) }
-    invariant found == sheets[..done].flat_map(earlier => definitions_in(earlier))
-
+  for lines in sheets {
     spec before = found
     for at, line in lines {
       invariant has_readable_lets(lines[..at])
@@ -104,8 +101,6 @@ pub fn parse_all(sheets: [List<Line>], names: Names) -> Sheet {
   var combined = Sheet {}
   for at, lines in sheets {
     invariant parse.calls.size == at
-    invariant combined.entries == parse.calls.flat_map(call => call.result?.entries else [])
-    invariant combined.trades == parse.calls.flat_map(call => call.result?.trades else [])
 
     Sheet { trades, entries } = take parse(lines, names)
     combined.trades.append(trades)
