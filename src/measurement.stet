@@ -66,7 +66,8 @@ pub fn Mistake.message(self) -> Text {
     :unknown_name(text) => "no let line gives '{text}'"
     :unpaired_bracket => "a bracket is missing, or there's one too many"
     :brackets_too_deep => "brackets can be nested at most {max_bracket_depth} deep"
-    :unspaced_minus => "a minus needs a space on each side, and doesn't go between feet and inches, as in '8 ft 6 in'"
+    :unspaced_minus =>
+      "a minus needs a space on each side, and feet and inches are written '8 ft 6 in'"
     :sum_outside_brackets => "+ and - may only stand inside round brackets, as in '(4 m + 3 m)'"
     :bad_term(kind) => "{kind.noun} can't be a term of a sum; give each one its own row"
     :mixed_sum => "a sum can't mix lengths and counts; give each length its unit"
