@@ -65,22 +65,63 @@ and multiply nothing, so `repeat 3 floors of rooms: 6` multiplies by 6 alone.
 | `trade NAME` | Begins a trade, whose name is all the rest of the line, up to any comment. The thresholds and items below it on that sheet are its own. |
 | `threshold FIGURES` | The trade deducts only openings that are larger than this. It may have one each for lengths, areas, volumes and counts, and needs one for each kind that it deducts. Zero, as in `0 m2` or `0 nr`, deducts everything. It's the size of one opening, so it takes no multiplier: `200 mm x 200 mm` is `0.04 m2`, and `200 x 200 mm` or `2 x 0.25 m2` stops the bill. So does any count but zero. |
 | `item NAME: UNIT` | Declares an item, and the unit that it's billed in. |
+| `let NAME: FIGURES` | Gives a name to some figures, which `[NAME]` then stands for. It needs no trade, and prints nothing. |
 | `add ITEM: FIGURES` | Adds to an item. |
 | `deduct ITEM: FIGURES` | Deducts an opening, if a single one is over the threshold. |
 | `repeat NAME: COUNT` … `end` | Multiplies all the rows between them. Groups nest up to 100 deep. The name is only for the reader, and may have no colon. |
 
-Declarations hold for all the sheets, in any order, so they can be kept on a sheet of their own. A
-`repeat` around a declaration doesn't change it.
+Declarations and `let` lines hold for all the sheets, in any order, so they can be kept on a sheet
+of their own. A `repeat` around one doesn't change it.
 
 **Figures** are joined by `x`, `×` or `*`, as in `2 x 4.2 m x 8 ft 6 in` or `12 m2 x 150 mm`. A whole
-number with no unit, or with `nr`, is a multiplier, and is never part of an opening's size. Any
-other number needs its unit, and may have up to 18 decimal places.
+number with no unit, or with `nr`, is a multiplier, and is no part of an opening's size, unless it's
+in a sum's term that's taken away. Any other number needs its unit, and may have up to 18 decimal
+places.
 
 **Units** are `mm`, `cm`, `m`, `in`, `ft` and `yd`, their squares (`m2` or `m²`) and cubes (`m3` or
 `m³`), and `nr` for a count, all in lower case. Units of the same kind mix freely.
 
 **Rounding.** All arithmetic is exact. A total is rounded once, with a half going away from zero, to
 2 places for a length or an area and 3 for a volume.
+
+## Names and sums
+
+Names and round brackets may stand wherever a figure does: in a row, a `repeat`, a threshold or a
+`let`.
+
+    let Height: 2.7 m
+    let Girth: 2 x (4.2 m + 3.1 m)
+    let Vents: 20 x 200 mm x 200 mm
+    add Plaster: [Girth] x [Height]           // --workings shows "add 2 x 19.71"
+    deduct Plaster: [Vents]                   // twenty small openings
+    deduct Plaster: (6 m - 2 x 215 mm) x 1 m  // one opening, 5.57 m long
+
+**A name** gives just what its figures would, written out in round brackets in its place, so its
+multiplier stays a multiplier.
+
+- Names match as item names do, but are separate from them. They may have no colon or square
+  bracket.
+- They may be built on one another, in chains of up to 100 names. A name's multiplier may have up to
+  18 digits.
+- An unknown name stops the bill at the line that uses it, a name that's given twice at its second
+  `let`, and one that depends on itself at a `let` in that circle. Any other mistake in a name's own
+  figures is reported at its `let`, even if nothing uses it.
+
+**A sum** is terms joined by `+` and `-`, inside round brackets, which nest up to 100 deep on a
+line. Each term is figures joined by `x`, which is worked first.
+
+- A minus needs a space on each side, so `(8 ft-6 in)` is refused. There's no leading sign, and no
+  `x` may be left out.
+- The terms are all counts, which make a multiplier, or all lengths, which make one length with
+  their multipliers worked into it. Areas and volumes keep rows of their own.
+- A sum may be zero, or dip below zero on the way, but one that ends below zero stops the bill.
+- Brackets with no `+` or `-` of their own change nothing: in `(20 x 200 mm) x 200 mm`, 20 is still
+  a multiplier.
+- In a deduction, a sum of lengths is one side of one opening, so it may have a count only within a
+  term that's taken away. `(20 x 200 mm + 600 mm)` stops the bill there, even through a name. Write
+  each length out, or give each opening its own row.
+- A threshold may have no count, even within a name or a sum, unless all that it holds is a lone
+  zero.
 
 ## What's proved, and what's tested
 
@@ -91,25 +132,42 @@ The proofs hold for every input, but say nothing of a run that panics or runs ou
 - Each line that has a word before its comment is read once, in order, with its own line number. No
   other kind of line break can hide a row in a comment. One byte-order mark at its start is dropped
   first.
-- A sheet is accepted exactly when each line can be understood and is in its place: items and
-  thresholds below a trade, and each `repeat` with its `end`, at most 100 deep.
+- Every `let` line of every sheet is read, once, and one that can't be read stops the bill.
+- Given the names, a sheet is accepted exactly when each other line can be understood and is in its
+  place: items and thresholds below a trade, and each `repeat` with its `end`, at most 100 deep.
 - A row is inside exactly the `repeat` lines that enclose it, and has the product of their counts.
   An item or a threshold belongs to the nearest trade above it.
 - What a line has to look like to be understood is only tested. So are which spellings of a name are
   the same, and that an error in reading points to the right line.
 
-**Figures** (src/measurement.stet, src/quantity.stet)
+**Figures** (src/figures.stet, src/measurement.stet, src/quantity.stet)
 
-- Each count on a row goes into its multiplier, and none into the size of an opening. The dimensions
-  multiply exactly, to the right kind of measure. Two figures are only added if both are lengths.
-- A threshold that's accepted is exactly the size that its dimensions give, with no multiplier among
-  them, or a lone count of zero. All such figures are accepted, up to a volume. Which message a
-  refused one gets is only tested.
+- Each count on a row that's outside a sum of lengths goes into its multiplier, and not its size.
+  The dimensions multiply exactly, to the right kind of measure. Two figures that stand side by side
+  are only added if both are lengths.
+- A sum is exact. It's accepted exactly when its terms can be worked out, are all lengths or all
+  counts, and don't end below zero. Brackets with no sum in them change nothing.
+- Of the figures that can be worked out, a deduction refuses exactly those with a count that's in a
+  sum of lengths and in no term that's taken away, even through a name. So an opening is never
+  larger than it would be with every count, and every term that's taken away, struck out.
+- A threshold that's accepted is exactly the size that its dimensions give, with no count among them
+  or in their names and sums, or a lone count of zero. All such figures are accepted, if they can be
+  worked out. Which message refused figures get is only tested.
 - The units have their legal sizes, and a number that's accepted is converted with nothing lost.
 - A total is rounded to the nearest printable amount, and its digits spell that amount.
-- Splitting the text into numbers and units is only tested. That includes which numbers are
-  accepted, which unit a symbol stands for, and that a number with no unit is a count. So is how
-  many places each kind is printed with.
+- Splitting the text into numbers, units, names, brackets and terms is only tested. That includes
+  which numbers are accepted, which unit a symbol stands for, that a number with no unit is a count,
+  the spaces around a minus and how deep brackets go. So is how many places each kind is printed
+  with.
+
+**Names** (src/definitions.stet)
+
+- If there's a bill, no name was given twice, and each stands for just what its figures come to,
+  even if nothing uses it.
+- Once figures have been split, writing out any of their names in round brackets changes neither
+  their multiplier and size, nor any of the rules above by which figures are refused.
+- It's only tested that good names are accepted in any order, that circles and chains of over 100
+  are refused, and which line an error points to.
 
 **Declarations** (src/catalog.stet)
 
@@ -142,4 +200,6 @@ The proofs hold for every input, but say nothing of a run that panics or runs ou
 
 The whole command is also compared with a model that writes out every copy of every row
 (src/model.tests). Its generated sheets come in several files, with counts, imperial items, several
-items to a trade and bad lines, and are billed with and without `--workings`.
+items to a trade, names, sums and bad lines, and are billed with and without `--workings`. A second
+model works out generated figures, with their names and with those written out
+(src/sums_model.tests).
