@@ -1,11 +1,10 @@
 # Notes
 
 ## Open questions
-1. Does a chain "of up to 100" count its names, or the steps between them? It's taken as names, so
-   100 are accepted, and the bill stops at the `let` that makes 101.
-2. In a deduction, may a count be added inside a term that's taken away, as in
-   `(10 m - (2 x 215 mm + 1 m))`, or be taken away twice, as in `(3 m - (2 m - 2 x 215 mm))`? Both
-   are accepted. No sum ends below zero, so such a term can never make the opening larger.
+1. An item's own name may have an `&`, as `Cut & fill` does. If `Cut` and `Fill` are items too,
+   should `add Cut & fill` stop the bill? It goes to `Cut & fill` alone, so that rule 4 holds and no
+   sheet's bill changes. But `add Fill & Cut` lists the other two, so there the order of the words
+   matters.
 
 ## Rules that must always hold
 1. Every multiplier around a row applies to it exactly once, whether it adds or deducts.
@@ -13,7 +12,7 @@
    never count as one large hole.
 3. An area is never added to a volume, nor any other two kinds of measure. Such a row stops the
    bill, and the error points to it.
-4. Every row counts toward the item that it names, and no other. A line that can't be understood
+4. Every row counts toward the items that it names, and no other. A line that can't be understood
    stops the bill, and is never skipped.
 5. Nothing is lost to rounding on the way. A total is rounded once, when it's printed.
 6. A threshold that's accepted is exactly the size that its dimensions give, or a count of zero. No
@@ -23,6 +22,9 @@
    written out in round brackets in its place.
 9. A multiplier enters an opening's size only within a term that's taken away.
 10. A sum is exact, and never mixes kinds of measure.
+11. A row for several items gives each of them just what a row of its own would, with the same
+    figures in the same place.
+12. The order of the items on a row never changes a total.
 
 ## Other rules
 - A void in an item that's measured by volume is judged by its volume, and not by its face area.
@@ -30,6 +32,8 @@
 - A total below zero is printed, with a warning.
 - An item's name is unique across all trades. A declaration may be repeated, but one that gives an
   item another trade or unit, or a trade another threshold, stops the bill.
+- A row that has several faults is refused for its list of items first, and then for the first item
+  that can't take it.
 - Names match by Unicode's default rules for case, so Turkish ı and İ don't pair with I and i.
 - Trades and items are billed in the order of their first declaration, with that spelling. An item
   with no rows is left out, and so is a trade with no such items.
@@ -43,6 +47,7 @@
 - A second `let` of a name stops the bill even if its figures are the same.
 - A count of 0 or 1 is still a count, in a threshold or in a deduction's sum. `(0)` is a lone zero,
   and so is a name for `0`, but `(0 + 0)` and `(1 - 1)` aren't.
+- In a deduction, a count may stand at any depth within a term that's taken away.
 - A sum that ends below zero stops the bill even inside another sum, or when it's multiplied by 0.
 - `//` begins a comment even inside square brackets, so no name can hold it.
 - A file that's named twice, even through a link, is refused before any sheet is read, since its
