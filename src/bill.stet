@@ -1,6 +1,7 @@
 // Totals the rows. The spec functions say what a bill should hold, and the claims tie it to them.
 import big { Integer, Nat }
 import ./catalog { Catalog, Listing }
+import ./item_list { items_of }
 import ./sheet { Entry, Item, Place, Problem, Repeated, Row, Threshold, Trade, rows_of }
 
 // Each measured item's exact total, in ticks, by the key of its name.
@@ -8,10 +9,16 @@ pub type Totals = Map<Text, Integer>
 
 pub type Effect = added | deducted | too_small
 
-// `times` is the product of all the row's multipliers, and `amount` is what it gives to its item.
+// `row` is for a single item. `times` is the product of all its multipliers, and `amount` is what
+// it gives to that item.
 pub data Working { row: Row, times: Nat, effect: Effect, amount: Integer }
 
 pub data Bill { totals: Totals, workings: List<Working> }
+
+// A row stands for one row for each of its items. The rules below it are about those.
+spec fn own_rows(row: Row, catalog: Catalog) -> [Row] {
+  if items_of(row, catalog) returns items { items.map(item => row.for_item(item)) } else { [] }
+}
 
 // The threshold that the trade of a row's item has for that kind of measure.
 spec fn threshold_for(row: Row, catalog: Catalog) -> Int? {
@@ -26,6 +33,11 @@ spec fn is_billable(row: Row, catalog: Catalog) -> Bool {
   catalog.items.get(row.item.key) is some(listing)
     and listing.item.unit.kind == row.size.kind
     and (row.action is :add or threshold_for(row, catalog) is not none)
+}
+
+spec fn is_billable_to_all(row: Row, catalog: Catalog) -> Bool {
+  items_of(row, catalog) returns _
+    and every own in own_rows(row, catalog) { is_billable(own, catalog) }
 }
 
 spec fn declares(trades: [Trade], trade: Text, item: Item) -> Bool {
@@ -73,27 +85,27 @@ spec fn amount_of_one(row: Row, catalog: Catalog) -> Int {
 
 spec fn has_only_billable_rows(entry: Entry, catalog: Catalog) -> Bool {
   match entry {
-    :row(row) => is_billable(row, catalog)
+    :row(row) => is_billable_to_all(row, catalog)
     :group(group) => every inner in group.entries { has_only_billable_rows(inner, catalog) }
   }
 }
 
 spec fn has_bad_row_at(entry: Entry, place: Place, catalog: Catalog) -> Bool {
   match entry {
-    :row(row) => row.place == place and not is_billable(row, catalog)
+    :row(row) => row.place == place and not is_billable_to_all(row, catalog)
     :group(group) => any inner in group.entries { has_bad_row_at(inner, place, catalog) }
   }
+}
+
+spec fn own_amount_for(item: Text, own: Row, catalog: Catalog) -> Int {
+  if own.item.key == item { own.times.value() * amount_of_one(own, catalog) } else { 0 }
 }
 
 // What an entry gives to an item. A group gives its multiplier times all that's inside it. This
 // works from the rows outward, where the code passes the multipliers inward.
 spec fn amount_for(item: Text, entry: Entry, catalog: Catalog) -> Int {
   match entry {
-    :row(row) => if row.item.key == item {
-      row.times.value() * amount_of_one(row, catalog)
-    } else {
-      0
-    }
+    :row(row) => own_rows(row, catalog).sum(own => own_amount_for(item, own, catalog))
     :group(group) =>
       group.times.value() * group.entries.sum(inner => amount_for(item, inner, catalog))
   }
@@ -116,6 +128,13 @@ spec fn Working.is_for(self, repeated: Repeated, catalog: Catalog) -> Bool {
     and @amount.value() == @times.value() * one
     and @effect
       == if row.action is :add { :added } else if one < 0 { :deducted } else { :too_small }
+}
+
+// A row for each item of each row, with the product of the multipliers around it.
+spec fn written_out(entries: [Entry], repeats: Int, catalog: Catalog) -> [Repeated] {
+  rows_of(entries, repeats).flat_map(repeated => {
+    own_rows(repeated.row, catalog).map(row => Repeated { row, repeats: repeated.repeats })
+  })
 }
 
 spec fn are_workings_for(workings: [Working], rows: [Repeated], catalog: Catalog) -> Bool {
@@ -144,9 +163,9 @@ pub fn total(entries: [Entry], catalog: Catalog) -> Bill {
     }
   }
 
-  // The workings explain the totals: each row has one, in order, and they add up exactly.
+  // The workings explain the totals: each item of each row has one, in order, and they add up.
   claim if succeeds {
-    are_workings_for(result.workings, rows_of(entries, 1), catalog)
+    are_workings_for(result.workings, written_out(entries, 1, catalog), catalog)
   }
 
   claim if succeeds { adds_up(result.totals, result.workings) }
@@ -184,16 +203,16 @@ fn work_out(entries: [Entry], repeats: Nat, catalog: Catalog, edit workings: Lis
     (old workings).is_prefix_of(workings)
       and are_workings_for(
         workings[old workings.size..],
-        rows_of(entries, repeats.value()),
+        written_out(entries, repeats.value(), catalog),
         catalog,
       )
   }
 
   for at, entry in entries {
-    // The workings only grow, by one for each row of the entries that are done.
+    // The workings only grow, by one for each item of each row of the entries that are done.
     invariant are_workings_for(
       workings[old workings.size..],
-      rows_of(entries[..at], repeats.value()),
+      written_out(entries[..at], repeats.value(), catalog),
       catalog,
     )
     invariant every item: Text {
@@ -203,13 +222,16 @@ fn work_out(entries: [Entry], repeats: Nat, catalog: Catalog, edit workings: Lis
     }
 
     match entry {
-      :row(row) => workings.push(work_out_row(row, repeats, catalog))
+      :row(row) => for item in take items_of(row, catalog) {
+        workings.push(work_out_row(row.for_item(item), repeats, catalog))
+      }
       :group(group) => work_out(group.entries, repeats.mul(group.times), catalog, edit workings)
     }
   }
 }
 
-fn work_out_row(row: Row, repeats: Nat, catalog: Catalog) -> Working {
+// `row` is for a single item.
+fn work_out_row(take row: Row, repeats: Nat, catalog: Catalog) -> Working {
   claim succeeds == is_billable(row, catalog)
   claim if fails Problem(problem) { problem.place == row.place }
   claim if succeeds {

@@ -179,3 +179,20 @@ test "a deduction with no threshold to judge it by stops the bill" {
     == "s:1: the trade of 'Slab' has no threshold for a volume;"
       + " to deduct everything, give it 'threshold 0 m3'"
 }
+
+test "each of a row's items gets the whole of it, and judges an opening by its own threshold" {
+  items = each("Wall & Paint", "paint\t&   WALL")
+  rows = "repeat Rooms: 2\nadd {items}: 9 m2\ndeduct {items}: 1 m2\ndeduct {items}: 3 m2\nend"
+  expect billed(rows).split_text(", ").list().sorted() == ["paint 12.00", "wall 10.00"]
+}
+
+test "one item that can't take a row stops the bill, wherever it's listed" {
+  (keyword, bad, message) = each(
+    ("add", "Varnish", "no item line declares 'Varnish'"),
+    ("add", "Wall", "this row is a count, but 'Wall' is an area in m2"),
+    ("deduct", "Pads", "the trade of 'Pads' has no threshold for a count"),
+  )
+  items = each("{bad} & Doors", "Doors & {bad}")
+  times = each(0, 2)
+  expect billed("repeat A: {times}\n{keyword} {items}: 1\nend").starts_with("s:2: {message}")
+}

@@ -37,7 +37,8 @@ pub data Definition { place: Place, name: Name, figures: Factors }
 
 pub type Action = add | deduct
 
-// `size` is that of a single thing, and `times` is how many of them the row itself counts.
+// `size` is that of a single thing, and `times` is how many of them the row itself counts. `item`
+// is as it's written, so it may list several items, which item_list.stet tells apart.
 pub type Row {
   pub readonly place: Place,
   pub readonly action: Action,
@@ -47,6 +48,11 @@ pub type Row {
 }
   // Counted things have no size of their own, so the whole count is in `times`.
   claim if @size.kind is :count { @size.ticks.value() == 1 }
+
+// The row that one of its items would have to itself, with the same figures in the same place.
+pub fn Row.for_item(self, take item: Name) -> Row {
+  Row { place: @place, action: @action, item, times: @times, size: @size }
+}
 
 // `place` is the line that opens the group.
 pub data Group { place: Place, times: Nat, entries: List<Entry> = [] }
