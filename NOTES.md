@@ -32,8 +32,8 @@
 - A total below zero is printed, with a warning.
 - An item's name is unique across all trades. A declaration may be repeated, but one that gives an
   item another trade or unit, or a trade another threshold, stops the bill.
-- A row that has several faults is refused for its list of items first, and then for the first item
-  that can't take it.
+- A row is refused for a missing, undeclared or repeated item before its kind and thresholds are
+  checked, which is done item by item, from the left.
 - Names match by Unicode's default rules for case, so Turkish ı and İ don't pair with I and i.
 - Trades and items are billed in the order of their first declaration, with that spelling. An item
   with no rows is left out, and so is a trade with no such items.

@@ -11,6 +11,7 @@ pub type Catalog {
   pub readonly trade_names: Map<Text, Text> = Map(),
   pub readonly items: Map<Text, Listing> = Map(),
   pub readonly thresholds: Map<(Text, Kind), Threshold> = Map(),
+  pub readonly most_ampersands: Int = 0,  // in any one item's name
 }
   // A trade has one threshold for each kind of measure, which is of that kind.
   claim every key, threshold in @thresholds { threshold.size.kind == key.1 }
@@ -116,6 +117,7 @@ pub fn Catalog.of(trades: [Trade]) -> Catalog {
 }
 
 fn Catalog.add_item(edit self, trade: Str, item: Item) {
+  @most_ampersands = max(@most_ampersands, item.name.text.count("&"))
   first = @items.get_or_insert(item.name.key, Listing { trade, item })
   if first.trade != trade or first.item.unit != item.unit {
     fail Problem {

@@ -20,10 +20,15 @@ test listed {
   "Plaster"                           => "Plaster"
   "Plaster & Mist coat"               => "Plaster, Mist coat"
   "mix 1:3  &\tPLASTER & T&G boards"  => "mix 1:3, PLASTER, T&G boards"
-  "Plaster &Mist coat"                => "Plaster &Mist coat"
-  "Plaster& Mist coat"                => "Plaster& Mist coat"
+  "Plaster &Mist coat"                => "s:1: no item line declares 'Plaster &Mist coat'"
+  "Plaster& Mist coat"                => "s:1: no item line declares 'Plaster& Mist coat'"
   "CUT  &  Fill"                      => "CUT & Fill"
   "Mist coat & Plaster & MIST   coat" => "s:1: this row lists 'MIST coat' twice"
+  "Cut & fill & Plaster"              => "Cut & fill, Plaster"
+  "Plaster & Cut & fill & Mist coat"  => "Plaster, Cut & fill, Mist coat"
+  "Cut & fill & cut & FILL"           => "s:1: this row lists 'cut & FILL' twice"
+  "Cut & fill & Varnish & Plaster"    => "s:1: no item line declares 'Varnish'"
+  "Cut & Plaster & fill"              => "s:1: no item line declares 'Cut'"
 }
 
 test "an ampersand needs an item on each side" {
@@ -35,4 +40,47 @@ test "a row that's written as one item's whole name is for that item alone" {
   expect read_among(["Cut", "Fill", "Cut & fill"], "Cut & fill") == "Cut & fill"
   expect read_among(["Cut", "Cut & cut"], "Cut & cut") == "Cut & cut"
   expect read_among(["Cut", "Cut &"], "Cut &") == "Cut &"
+}
+
+test "a list that can be read in two ways stops the bill" {
+  declared = each(["A", "B", "C", "A & B"], ["A", "C", "A & B", "B & C"])
+  expect read_among(declared, "A & B & C")
+    == "s:1: 'A & B & C' can be read as more than one list of items; give each its own row"
+}
+
+expect read_among(["A", "A & B", "B & C"], "A & B & C") == "A, B & C"
+expect read_among(["A &", "B & & C"], "A & & B & & C") == "A &, B & & C"
+
+// Every way to cut the text into declared items, found by trying them all.
+fn all_readings(declared: [Str], written: Str) -> List<List<Str>> {
+  var readings = List<List<Str>>()
+  for item in declared {
+    if written == item { readings.push([item]) }
+    rest = written.strip_prefix("{item} & ") else continue
+    for reading in all_readings(declared, rest) { readings.push([item] + reading) }
+  }
+
+  readings
+}
+
+test "a list is accepted just if it has one reading, with no item twice" {
+  var declared = List<Str>(), parts = List<Str>()
+  for item in ["A", "B", "A & B", "B & A", "A & B & A"] {
+    if each(false, true) { declared.push(item) }
+  }
+
+  for _ in 0..each(2..=4) { parts.push(each("A", "B")) }
+  written = parts.join(" & ")
+  found = read_among(declared, written)
+  if declared.has(written) {
+    expect found == written
+    return
+  }
+
+  match all_readings(declared, written) {
+    [] => expect found.starts_with("s:1: no item line declares")
+    [only] if Set.of(only).size == only.size => expect found == only.join(", ")
+    [_] => expect found.ends_with("twice")
+    else => expect found.contains("more than one list")
+  }
 }

@@ -49,6 +49,8 @@ pub type Row {
   // Counted things have no size of their own, so the whole count is in `times`.
   claim if @size.kind is :count { @size.ticks.value() == 1 }
 
+pub fn Row.problem(self, message: Str) -> Problem { Problem { place: @place, message } }
+
 // The row that one of its items would have to itself, with the same figures in the same place.
 pub fn Row.for_item(self, take item: Name) -> Row {
   Row { place: @place, action: @action, item, times: @times, size: @size }
