@@ -43,14 +43,23 @@ type Copies = Int where 0 <= it <= 3
 // Figures mean the same in any of these forms. A name is given just before its use, or at the end.
 type Form = plain | bracketed | named_before | named_after
 
-data Measured { work: Work, is_opening: Bool, copies: Copies, sides: [Side; 3], form: Form }
+// The row also lists those of `others` that are of the same kind as `work`, each just once.
+data Measured {
+  work: Work,
+  others: List<Work>,
+  is_opening: Bool,
+  copies: Copies,
+  sides: [Side; 3],
+  form: Form,
+}
+
 type Step = row(Measured) | repeat(Copies, Form) | end | declare(Work) | next_sheet
 
 // The model's list can triple with each group, so sheets are kept short and shallow.
 type Steps = List<Step> where it.size <= 24
 const max_open_groups = 4
 
-// A row that has been written. `sign` is 1 if it adds, -1 if it deducts and 0 if it's too small.
+// A row, for one of its items. `sign` is 1 if it adds, -1 if it deducts and 0 if it's too small.
 data Written { place: Text, work: Work, size: Int, sign: Int }
 
 data Model {
@@ -90,18 +99,21 @@ fn Model.declare(edit self, work: Work) {
 }
 
 fn Model.measure(edit self, row: Measured) {
-  work = row.work
-  sides = row.sides[..work.sides]
+  works = Set.of([row.work] + row.others.filter(other => other.sides == row.work.sides)).keys()
+  sides = row.sides[..row.work.sides]
   figures = @in_form(row.form, "{row.copies}" + sides.map(side => " x {side.written}").join(""))
   keyword = if row.is_opening { "deduct" } else { "add" }
-  place = @write("{keyword} {work.name}: {figures}")
+  items = works.map(work => work.name).join(" & ")
+  place = @write("{keyword} {items}: {figures}")
 
   var size = 1
   for side in sides { size *= side.size }
-  is_over = size > threshold_of(work.trade, work.sides).1
-  sign = if not row.is_opening { 1 } else if is_over { -1 } else { 0 }
-  for _ in 0..row.copies { @pieces.push(@rows.size) }
-  @rows.push(Written { place, work, size, sign })
+  for work in works {
+    is_over = size > threshold_of(work.trade, work.sides).1
+    sign = if not row.is_opening { 1 } else if is_over { -1 } else { 0 }
+    for _ in 0..row.copies { @pieces.push(@rows.size) }
+    @rows.push(Written { place, work, size, sign })
+  }
 }
 
 fn Model.follow(edit self, step: Step) {
@@ -229,6 +241,11 @@ table Mistake     | line: Str                         | message: Str {
   small_length    | "deduct plaster: 1 mm"            | "this row is a length, but 'plaster' is an area"
   undeclared      | "add plasters: 1 m2"              | "no item line declares 'plasters'"
   no_threshold    | "deduct cuts: 1 m"                | "the trade of 'cuts' has no threshold"
+  one_other_kind  | "add paint & fill: 1 m2"          | "this row is an area, but 'fill' is a volume"
+  one_undeclared  | "add paint & tiles: 1 m2"         | "no item line declares 'tiles'"
+  one_unjudged    | "deduct cornice & cuts: 1 m"      | "the trade of 'cuts' has no threshold"
+  one_missing     | "add & paint: 1 m2"               | "an item is missing"
+  listed_twice    | "add paint & Paint: 1 m2"         | "this row lists 'Paint' twice"
   no_keyword      | "plaster: 1 m2"                   | "a line begins with"
   no_unit         | "add plaster: 4.2 x 2.7 m"        | "'4.2' needs a unit"
   multiplier      | "threshold 200 x 200 mm"          | "a threshold takes no multiplier"
