@@ -1,7 +1,7 @@
 // Totals the rows. The spec functions say what a bill should hold, and the claims tie it to them.
 import big { Integer, Nat }
 import ./catalog { Catalog, Listing }
-import ./item_list { items_of }
+import ./item_list { items_of, names_one_item }
 import ./sheet { Entry, Item, Place, Problem, Repeated, Row, Threshold, Trade, rows_of }
 
 // Each measured item's exact total, in ticks, by the key of its name.
@@ -222,11 +222,21 @@ fn work_out(entries: [Entry], repeats: Nat, catalog: Catalog, edit workings: Lis
     }
 
     match entry {
-      :row(row) => for item in take items_of(row, catalog) {
-        workings.push(work_out_row(row.for_item(item), repeats, catalog))
-      }
+      :row(row) => work_out_items(row, repeats, catalog, edit workings)
       :group(group) => work_out(group.entries, repeats.mul(group.times), catalog, edit workings)
     }
+  }
+}
+
+fn work_out_items(row: Row, repeats: Nat, catalog: Catalog, edit workings: List<Working>) {
+  // Most rows have one item, and are quicker without a list.
+  if names_one_item(row, catalog) {
+    workings.push(work_out_row(row, repeats, catalog))
+    return
+  }
+
+  for item in take items_of(row, catalog) {
+    workings.push(work_out_row(row.for_item(item), repeats, catalog))
   }
 }
 

@@ -7,9 +7,13 @@ import ./sheet { Row }
 // A way to read a list's first few parts as declared items. The last item begins at part `start`.
 data Reading { start: Int, last_item: Name, is_only_way: Bool }
 
+pub fn names_one_item(row: Row, catalog: Catalog) -> Bool {
+  not row.item.text.has('&') or catalog.items.has(row.item.key)
+}
+
 // Returns the row's items, in the order that they're written.
 pub fn items_of(row: Row, catalog: Catalog) -> List<Name> {
-  if not row.item.text.has('&') or catalog.items.has(row.item.key) { return [row.item] }
+  if names_one_item(row, catalog) { return [row.item] }
 
   items = read_list(row, catalog)
   refuse_repeats(items, row)
