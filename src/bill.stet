@@ -2,6 +2,7 @@
 import big { Integer, Nat }
 import ./catalog { Catalog, Listing }
 import ./item_list { items_of, names_one_item }
+import ./name { Name }
 import ./sheet { Entry, Item, Place, Problem, Repeated, Row, Threshold, Trade, rows_of }
 
 // Each measured item's exact total, in ticks, by the key of its name.
@@ -109,6 +110,48 @@ spec fn amount_for(item: Text, entry: Entry, catalog: Catalog) -> Int {
     :group(group) =>
       group.times.value() * group.entries.sum(inner => amount_for(item, inner, catalog))
   }
+}
+
+// A row gives each of its items just what a row of its own would, and gives nothing to any other.
+pub proof fn each_item_gets_its_own_row(row: Row, items: [Name], catalog: Catalog) {
+  require items_of(row, catalog) returns listed and listed == items
+  require is_billable_to_all(row, catalog)
+
+  claim every item in items {
+    amount_for(item.key, :row(row), catalog)
+      == amount_for(item.key, :row(row.for_item(item)), catalog)
+  }
+
+  claim every key: Text {
+    if not items.any(item => item.key == key) { amount_for(key, :row(row), catalog) == 0 }
+  }
+}
+
+// Two rows with the same figures and the same items, in any order, give each item the same amount.
+pub proof fn order_of_items_changes_nothing(row: Row, other: Row, key: Text, catalog: Catalog) {
+  require row.action == other.action and row.times == other.times and row.size == other.size
+  require items_of(row, catalog) returns items
+    and items_of(other, catalog) returns others
+    and is_permutation(items.map(item => item.key), others.map(item => item.key))
+
+  claim amount_for(key, :row(row), catalog) == amount_for(key, :row(other), catalog)
+
+  if items_of(row, catalog) returns items and items_of(other, catalog) returns others {
+    prove items.map(item => item.key).has(key) == others.map(item => item.key).has(key)
+    if items.first_where(item => item.key == key) is some(item) {
+      amount_by_key(row, items, item, catalog)
+      amount_by_key(other, others, item, catalog)
+    }
+  }
+}
+
+// Only an item's key matters, and not its spelling or where it stands in the list.
+proof fn amount_by_key(row: Row, items: [Name], item: Name, catalog: Catalog) {
+  claim items.map(one => row.for_item(one)).sum(own => own_amount_for(item.key, own, catalog))
+    == items.map(one => one.key).count(key => key == item.key)
+      * own_amount_for(item.key, row.for_item(item), catalog)
+
+  if items.size > 0 { amount_by_key(row, items[..items.size - 1], item, catalog) }
 }
 
 spec fn worked_for(item: Text, workings: [Working]) -> Int {
@@ -229,13 +272,44 @@ fn work_out(entries: [Entry], repeats: Nat, catalog: Catalog, edit workings: Lis
 }
 
 fn work_out_items(row: Row, repeats: Nat, catalog: Catalog, edit workings: List<Working>) {
+  claim succeeds == is_billable_to_all(row, catalog)
+  claim if fails Problem(problem) { problem.place == row.place }
+  claim if succeeds {
+    every item: Text {
+      worked_for(item, workings)
+        == worked_for(item, old workings) + repeats.value() * amount_for(item, :row(row), catalog)
+    }
+  }
+
+  claim if succeeds {
+    (old workings).is_prefix_of(workings)
+      and are_workings_for(
+        workings[old workings.size..],
+        own_rows(row, catalog).map(own => Repeated { row: own, repeats: repeats.value() }),
+        catalog,
+      )
+  }
+
   // Most rows have one item, and are quicker without a list.
   if names_one_item(row, catalog) {
     workings.push(work_out_row(row, repeats, catalog))
     return
   }
 
-  for item in take items_of(row, catalog) {
+  spec rows = own_rows(row, catalog)
+  for at, item in take items_of(row, catalog) {
+    invariant (old workings).is_prefix_of(workings)
+    invariant are_workings_for(
+      workings[old workings.size..],
+      rows[..at].map(own => Repeated { row: own, repeats: repeats.value() }),
+      catalog,
+    )
+    invariant every key: Text {
+      worked_for(key, workings)
+        == worked_for(key, old workings)
+          + repeats.value() * rows[..at].sum(own => own_amount_for(key, own, catalog))
+    }
+
     workings.push(work_out_row(row.for_item(item), repeats, catalog))
   }
 }

@@ -2,10 +2,16 @@
 // ampersand too, as "Cut & fill" does, so this has to wait until all the items are declared.
 import ./catalog { Catalog }
 import ./name { Name }
-import ./sheet { Row }
+import ./sheet { Problem, Row }
 
 // A way to read a list's first few parts as declared items. The last item begins at part `start`.
 data Reading { start: Int, last_item: Name, is_only_way: Bool }
+
+pub spec fn are_distinct(items: [Name]) -> Bool {
+  every at, item in items {
+    every earlier in items[..at] { earlier.key != item.key }
+  }
+}
 
 pub fn names_one_item(row: Row, catalog: Catalog) -> Bool {
   not row.item.text.has('&') or catalog.items.has(row.item.key)
@@ -13,6 +19,15 @@ pub fn names_one_item(row: Row, catalog: Catalog) -> Bool {
 
 // Returns the row's items, in the order that they're written.
 pub fn items_of(row: Row, catalog: Catalog) -> List<Name> {
+  // No row is for nothing, and none gives to an item twice.
+  claim if succeeds { result.size > 0 and are_distinct(result) }
+  claim if fails Problem(problem) { problem.place == row.place }
+
+  // An item's own name is never taken for a list, and nor is a name with no ampersand.
+  claim if catalog.items.has(row.item.key) or not row.item.text.has('&') {
+    succeeds and result == [row.item]
+  }
+
   if names_one_item(row, catalog) { return [row.item] }
 
   items = read_list(row, catalog)
@@ -22,6 +37,9 @@ pub fn items_of(row: Row, catalog: Catalog) -> List<Name> {
 
 // Nothing is guessed: there has to be just one way to group the parts into declared items.
 fn read_list(row: Row, catalog: Catalog) -> List<Name> {
+  claim if succeeds { result.size > 0 }
+  claim if fails Problem(problem) { problem.place == row.place }
+
   parts = parts_of(row.item.text)
   var readings = readings_of(parts, catalog)
   whole = readings[parts.size - 1] else {
@@ -76,6 +94,9 @@ fn parts_of(written: Str) -> List<Text> {
 }
 
 fn refuse_repeats(items: [Name], row: Row) {
+  claim succeeds == are_distinct(items)
+  claim if fails Problem(problem) { problem.place == row.place }
+
   var seen = Set<Text>()
   for item in items {
     if not seen.add(item.key) { fail row.problem("this row lists '{item.text}' twice") }

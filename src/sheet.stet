@@ -53,6 +53,10 @@ pub fn Row.problem(self, message: Str) -> Problem { Problem { place: @place, mes
 
 // The row that one of its items would have to itself, with the same figures in the same place.
 pub fn Row.for_item(self, take item: Name) -> Row {
+  claim result.item == old item
+  claim result.place == @place and result.action == @action
+  claim result.times == @times and result.size == @size
+
   Row { place: @place, action: @action, item, times: @times, size: @size }
 }
 
