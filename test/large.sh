@@ -1,6 +1,6 @@
 #!/bin/sh
 # Runs the built program, $PROGRAM, on a long sheet, a wide one, a deep one and many alike, and on
-# the longest chains and sums.
+# the longest chains, sums and lists of items.
 set -eu
 
 # Compares the bill's last line, with its padding removed.
@@ -31,6 +31,17 @@ awk 'BEGIN {
   for (n = 1; n <= 50000; n++) print "trade T" n "\nitem I" n ": nr\nadd I" n ": " n
 }' > wide
 expect_total wide 'I50000 50000 nr'
+
+# One row for 100,000 items, of which every other one has an ampersand in its own name.
+awk 'BEGIN {
+  print "trade Ironmongery"
+  for (n = 1; n <= 50000; n++) print "item Nuts " n " & bolts: nr\nitem Washers " n ": nr"
+  printf "add Nuts 1 & bolts & Washers 1"
+  for (n = 2; n <= 50000; n++) printf " & Nuts %d & bolts & Washers %d", n, n
+  print ": 7"
+}' > shared
+expect_total shared 'Washers 50000 7 nr'
+[ "$(grep -c ' 7  nr$' bill)" -eq 100000 ]
 
 # The deepest nesting allowed, which comes to 2 to the power 100.
 cp rules deep
