@@ -24,7 +24,8 @@
 10. A sum is exact, and never mixes kinds of measure.
 11. A row for several items gives each of them just what a row of its own would, with the same
     figures in the same place.
-12. The order of the items on a row never changes a total.
+12. The order of the items on a row never changes a total. An item's whole name is no list (see
+    the open question).
 
 ## Other rules
 - A void in an item that's measured by volume is judged by its volume, and not by its face area.
@@ -34,6 +35,7 @@
   item another trade or unit, or a trade another threshold, stops the bill.
 - A row is refused for a missing, undeclared or repeated item before its kind and thresholds are
   checked, which is done item by item, from the left.
+- An `&` that touches a word, as in `T&G` or `Plaster &Emulsion`, is part of a name.
 - Names match by Unicode's default rules for case, so Turkish ı and İ don't pair with I and i.
 - Trades and items are billed in the order of their first declaration, with that spelling. An item
   with no rows is left out, and so is a trade with no such items.

@@ -66,8 +66,8 @@ and multiply nothing, so `repeat 3 floors of rooms: 6` multiplies by 6 alone.
 | `threshold FIGURES` | The trade deducts only openings that are larger than this. It may have one each for lengths, areas, volumes and counts, and needs one for each kind that it deducts. Zero, as in `0 m2` or `0 nr`, deducts everything. It's the size of one opening, so it takes no multiplier: `200 mm x 200 mm` is `0.04 m2`, and `200 x 200 mm` or `2 x 0.25 m2` stops the bill. So does any count but zero. |
 | `item NAME: UNIT` | Declares an item, and the unit that it's billed in. |
 | `let NAME: FIGURES` | Gives a name to some figures, which `[NAME]` then stands for. It needs no trade, and prints nothing. |
-| `add ITEM: FIGURES` | Adds to an item. |
-| `deduct ITEM: FIGURES` | Deducts an opening, if a single one is over the threshold. |
+| `add ITEM: FIGURES` | Adds to an item, or to each of several that are joined by `&`. |
+| `deduct ITEM: FIGURES` | Deducts an opening, if a single one is over the threshold. It may list several items too. |
 | `repeat NAME: COUNT` … `end` | Multiplies all the rows between them. Groups nest up to 100 deep. The name is only for the reader, and may have no colon. |
 
 Declarations and `let` lines hold for all the sheets, in any order, so they can be kept on a sheet
@@ -83,6 +83,25 @@ places.
 
 **Rounding.** All arithmetic is exact. A total is rounded once, with a half going away from zero, to
 2 places for a length or an area and 3 for a volume.
+
+## One row for several items
+
+An `add` or `deduct` row may list several items, in any order, joined by `&` with a space on each
+side.
+
+    add Plaster & Emulsion: [Girth] x [Height]
+    deduct Blockwork & Plaster & Emulsion: 900 mm x 2.1 m
+
+- Each item gets the whole of the row, just as it would from a row of its own. The items may belong
+  to different trades, and have different units of the same kind.
+- Each item's trade judges an opening by its own threshold, so it may be deducted from one item and
+  be too small for the next.
+- `--workings` shows the row under each of its items, in that item's unit.
+- The bill stops at the row if an item is missing, undeclared or listed twice, is another kind of
+  measure, or has no threshold for a deduction.
+- An item's own name may have an `&`. A row that's written as that whole name, as in
+  `add Cut & fill`, is always for that item alone. It may be listed with others, as in
+  `add Cut & fill & Disposal`, but a list that could be read in two ways stops the bill.
 
 ## Names and sums
 
@@ -175,17 +194,27 @@ The proofs hold for every input, but say nothing of a run that panics or runs ou
   those. Otherwise they're all kept, and nothing else is.
 - That the first declaration sets the order and the spelling is only tested.
 
+**A row's items** (src/item_list.stet)
+
+- A row that's accepted is for at least one item, and for none twice. A declared item's whole name
+  is never taken for a list, and nor is a name with no `&`.
+- Splitting a list into its items is only tested. That includes which lists are refused, that no
+  item is left out, and that the message names the item at fault.
+
 **Totals** (src/bill.stet)
 
 - An item's exact total is its own additions less its own deductions, with each multiplier around a
   row applied exactly once.
+- Once its list has been split, a row gives each item just what a row of its own would, and gives
+  nothing to any other. The same items in another order get the same amounts.
 - An opening is deducted exactly when a single one is larger than the threshold that was given for
   its item's trade. Smaller ones take nothing off, however many there are.
 - A counted deduction is taken off in full, or else there's no bill.
-- Totalling stops exactly when a row names an undeclared item, is a different kind of measure from
-  its item, or is a deduction with no threshold. The error has the sheet and line of such a row.
-- Each row has one working, with its whole multiplier and its effect. Before they're rounded, an
-  item's workings add up to its total.
+- Totalling stops exactly when a row's list is refused, or one of its items is undeclared, is a
+  different kind of measure, or has no threshold for a deduction. The error has the sheet and line
+  of such a row.
+- Each row has one working for each of its items, with its whole multiplier and its effect. Before
+  they're rounded, an item's workings add up to its total.
 
 **The bill** (src/report.stet, src/main.stet)
 
@@ -200,6 +229,6 @@ The proofs hold for every input, but say nothing of a run that panics or runs ou
 
 The whole command is also compared with a model that writes out every copy of every row
 (src/model.tests). Its generated sheets come in several files, with counts, imperial items, several
-items to a trade, names, sums and bad lines, and are billed with and without `--workings`. A second
-model works out generated figures, with their names and with those written out
+items to a trade or a row, names, sums and bad lines, and are billed with and without `--workings`.
+A second model works out generated figures, with their names and with those written out
 (src/sums_model.tests).
