@@ -144,49 +144,54 @@ line. Each term is figures joined by `x`, which is worked first.
 
 ## What's proved, and what's tested
 
-The proofs hold for every input, but say nothing of a run that panics or runs out of memory.
+The rules listed here are proved for every input, but say nothing of a run that panics or runs out
+of memory. Three jobs that they share are only tested:
+
+- **Making sense of a line's text.** That's what a line has to look like, which spellings of a name
+  are the same, and how figures are split into numbers, units, names, brackets and terms. It's also
+  how a list is split at its `&`s: which items it's taken to mean, and which lists are refused. The
+  rules about figures and items begin from what was found.
+- **Giving a bill whenever nothing is wrong.** Where a rule says just what stops the bill, it's about
+  that one step, and not the whole command.
+- **Messages and warnings.** That includes which item a message names, and which line it points to,
+  unless a rule below says so.
 
 **Reading a sheet** (src/sheet.stet)
 
-- Each line that has a word before its comment is read once, in order, with its own line number. No
-  other kind of line break can hide a row in a comment. One byte-order mark at its start is dropped
-  first.
+- Each line that has a word before its comment is read once, in order, with its own line number. One
+  byte-order mark at its start is dropped first. An unusual line break can't hide a row in a comment.
 - Every `let` line of every sheet is read, once, and one that can't be read stops the bill.
-- Given the names, a sheet is accepted exactly when each other line can be understood and is in its
-  place: items and thresholds below a trade, and each `repeat` with its `end`, at most 100 deep.
-- A row is inside exactly the `repeat` lines that enclose it, and has the product of their counts.
-  An item or a threshold belongs to the nearest trade above it.
-- What a line has to look like to be understood is only tested. So are which spellings of a name are
-  the same, and that an error in reading points to the right line.
+- The other lines are accepted exactly when each can be understood and is in its place: items and
+  thresholds below a trade, and each `repeat` with its `end`, at most 100 deep.
+- A row is multiplied by the counts of just those `repeat` lines that enclose it. An item or a
+  threshold belongs to the nearest trade above it.
 
 **Figures** (src/figures.stet, src/measurement.stet, src/quantity.stet)
 
-- Each count on a row that's outside a sum of lengths goes into its multiplier, and not its size.
-  The dimensions multiply exactly, to the right kind of measure. Two figures that stand side by side
-  are only added if both are lengths.
+- A count goes into a row's multiplier and not its size, unless it's within a sum of lengths. The
+  dimensions multiply exactly, to the right kind of measure. Two figures that stand side by side are
+  only added if both are lengths.
 - A sum is exact. It's accepted exactly when its terms can be worked out, are all lengths or all
   counts, and don't end below zero. Brackets with no sum in them change nothing.
-- Of the figures that can be worked out, a deduction refuses exactly those with a count that's in a
-  sum of lengths and in no term that's taken away, even through a name. So an opening is never
-  larger than it would be with every count, and every term that's taken away, struck out.
-- A threshold that's accepted is exactly the size that its dimensions give, with no count among them
-  or in their names and sums, or a lone count of zero. All such figures are accepted, if they can be
-  worked out. Which message refused figures get is only tested.
+- A deduction refuses a count within a sum of lengths, even through a name, unless it's in a term
+  that's taken away. It accepts all other figures that can be worked out.
+- An opening is never larger than it would be if you struck out every count, and every term that's
+  taken away.
+- A threshold is exactly the size that its dimensions give. It's refused if it has a count, even
+  within a name or a sum, unless all that it holds is a lone zero. All other thresholds that can be
+  worked out are accepted.
 - The units have their legal sizes, and a number that's accepted is converted with nothing lost.
-- A total is rounded to the nearest printable amount, and its digits spell that amount.
-- Splitting the text into numbers, units, names, brackets and terms is only tested. That includes
-  which numbers are accepted, which unit a symbol stands for, that a number with no unit is a count,
-  the spaces around a minus and how deep brackets go. So is how many places each kind is printed
-  with.
+- A total is rounded to the nearest amount that can be printed, and its digits spell that amount.
+  How many places each kind of measure gets is only tested.
 
 **Names** (src/definitions.stet)
 
 - If there's a bill, no name was given twice, and each stands for just what its figures come to,
   even if nothing uses it.
-- Once figures have been split, writing out any of their names in round brackets changes neither
-  their multiplier and size, nor any of the rules above by which figures are refused.
-- It's only tested that good names are accepted in any order, that circles and chains of over 100
-  are refused, and which line an error points to.
+- A name gives the same multiplier and size as its figures would, written out in round brackets. The
+  rules above accept or refuse both alike.
+- It's only tested that good names are accepted in any order, and that circles and chains of over
+  100 are refused.
 
 **Declarations** (src/catalog.stet)
 
@@ -194,38 +199,38 @@ The proofs hold for every input, but say nothing of a run that panics or runs ou
   those. Otherwise they're all kept, and nothing else is.
 - That the first declaration sets the order and the spelling is only tested.
 
-**A row's items** (src/item_list.stet)
+**A row's items** (src/item_list.stet, src/bill.stet)
 
 - A row that's accepted is for at least one item, and for none twice. A declared item's whole name
   is never taken for a list, and nor is a name with no `&`.
-- Splitting a list into its items is only tested. That includes which lists are refused, that no
-  item is left out, and that the message names the item at fault.
+- A row gives each of its items just what a row of its own would, and gives nothing to any other.
+- The order of a row's items changes no amount, so long as both orders are taken to mean the same
+  items. They aren't if one order spells another item's name. With the items `Cut`, `Fill` and
+  `Cut & fill`, on any of the sheets, `add Fill & Cut` goes to the first two, but `add Cut & Fill`
+  goes to the third alone, with no warning.
 
 **Totals** (src/bill.stet)
 
 - An item's exact total is its own additions less its own deductions, with each multiplier around a
   row applied exactly once.
-- Once its list has been split, a row gives each item just what a row of its own would, and gives
-  nothing to any other. The same items in another order get the same amounts.
 - An opening is deducted exactly when a single one is larger than the threshold that was given for
   its item's trade. Smaller ones take nothing off, however many there are.
 - A counted deduction is taken off in full, or else there's no bill.
 - Totalling stops exactly when a row's list is refused, or one of its items is undeclared, is a
-  different kind of measure, or has no threshold for a deduction. The error has the sheet and line
-  of such a row.
-- Each row has one working for each of its items, with its whole multiplier and its effect. Before
-  they're rounded, an item's workings add up to its total.
+  different kind of measure, or has no threshold for a deduction. The error is at such a row.
+- Each row has one working for each of its items, which has its whole multiplier and says whether it
+  was added, deducted or too small. Before they're rounded, an item's workings add up to its total.
 
 **The bill** (src/report.stet, src/main.stet)
 
-- Each measured item is laid out once, under its own trade, with its own total in its own unit. Its
-  workings, when they're shown, come below it and are given its unit.
-- The bill is worked out from all the rows and declarations of each file that's named. After a
-  mistake, none of it is printed and the exit code isn't 0. With code 0, all of it was printed.
+- The bill is worked out from all the rows and declarations of each file that's named.
 - There's no bill if two names lead to the same file when the run begins. Different files are never
   taken for one.
-- It's only tested that the layout is given all the totals and workings, and that the table's text
-  matches it. So are the warnings and the other exit codes.
+- Each item that has rows is laid out once, under its own trade, with its own total in its own unit.
+  Any workings come below it, in the same unit. Passing the totals and workings to this layout, and
+  turning it into text, are only tested.
+- After a mistake, none of the bill is printed and the exit code isn't 0. With code 0, all of it was
+  printed. Which other code a run gets is only tested.
 
 The whole command is also compared with a model that writes out every copy of every row
 (src/model.tests). Its generated sheets come in several files, with counts, imperial items, several
