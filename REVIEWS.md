@@ -53,3 +53,55 @@ already read, is counted twice. And with an item `Load & cart away`, the misspel
 - 200,000 rows for three items each with `--workings` (1.2 s, 370 MB). 200,000 names, a sum of
   400,000 terms, an item's name in 400 parts, and 100 nested repeats of 5,000 digits each took under
   a second.
+
+## 2027-01-06, at 66d2321
+
+**No bug found.** This review looked where the one above didn't, and its four cases still stand. Each
+case below was run through the built program.
+
+### For the owner to decide
+
+These follow the rules in README.md and NOTES.md, but each can give a wrong bill with exit code 0 and
+no warning. The worst is first.
+
+1. **Feet and inches with a spaced dash are subtracted.** Drawings often give 12.5 ft as `12' - 6"`.
+   `add Skirting: 12 ft - 6 in` stops the bill, but its message is "+ and - may only stand inside
+   round brackets". Someone who follows that and writes `(12 ft - 6 in)` is billed 11.50 ft. In a sum
+   there's no message at all: `(12 ft - 6 in + 10 ft - 3 in)` bills 21.25 ft, where
+   `(12 ft 6 in + 10 ft 3 in)` bills 22.75. Should whole feet less a few inches get a warning? It may
+   be a real subtraction. I'd at least have that message show how feet and inches are written, as the
+   one for `12 ft-6 in` does.
+2. **A girth in a deduction is judged as two halves.** With README.md's own
+   `let Girth: 2 x (4.2 m + 3.1 m)` and a threshold of 0.5 m2, `deduct Plaster: [Girth] x 50 mm`
+   takes nothing off, as two openings of 0.365 m2. The same band written `14.6 m x 50 mm` takes off
+   0.73 m2. The rule keeps small vents apart, so I'd leave it. But the row shows no count, and only
+   `--workings` tells. Should README.md warn of it?
+3. **Rows that are piped in are ignored if a sheet is named.** `cat rooms | takeoff rules` bills
+   `rules` alone, and `-` isn't accepted for standard input (`/dev/stdin` is). Should `-` be?
+4. **An empty sheet is accepted.** So a sheet that's being saved in place may be left off the bill.
+   With one rewritten every few milliseconds, 113 of 1,000 runs billed none of its rows. With one
+   saved by renaming, every bill was whole. Should a named sheet with no lines get a warning?
+5. **A name can swallow what was meant to count.** `repeat 3 floors x 6 rooms: 4` multiplies by 4,
+   and not 72. `trade Joinery add Doors: 3`, where a line break was lost, is a trade with no items,
+   and the row is gone. Should a trade with no items or thresholds get a warning?
+6. **Items that differ only in case are one item.** `item Door D1a: nr` and `item Door D1A: nr`, with
+   2 and 3 added, bill 5 of `Door D1a`. German `Maße` and `Masse` merge too. Should a declaration
+   that's repeated in another spelling get a warning?
+
+### What was tried
+
+- 5,000 generated sets of `let` lines over three sheets, with circles, unknown and repeated names,
+  and chains on both sides of 100. Each total, and the line of each error, agreed with a model.
+- 3,000 jobs, each billed as one sheet, shuffled over four, and joined with CR LF and byte-order
+  marks. The totals agreed. A bad row put anywhere was reported at its own sheet and line, and any
+  item or name at fault was named.
+- 2,000 lists of items whose names overlap, in up to eight orders each, against a search of every
+  reading. All agreed.
+- 158,000 names, covering Unicode 14's letters, marks and signs in their other cases and forms. They
+  matched just as Python's case folding and normalization say.
+- Pipes that open late or stall for 70 s, non-blocking input and output, a terminal as input, signals
+  during a read, a limit on the output's size, and odd options. No row was lost, and output that was
+  cut short gave exit code 3.
+- A million rows (1.6 s, 590 MB), 100,000 warnings, 100,000 repeated declarations, 6,000 names that
+  each use up to 60 others, and a list of 800 items beside a name in 800 parts. The rest each took
+  under a second.
