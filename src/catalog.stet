@@ -6,12 +6,13 @@ import ./sheet { Item, Place, Problem, Threshold, Trade }
 // `trade` is the key of the trade's name.
 pub data Listing { trade: Text, item: Item }
 
-// Each map is keyed by a name's key, and is in the order of first declaration.
+// Trades and items are filed by their names' keys, in the order of first declaration.
 pub type Catalog {
   pub readonly trade_names: Map<Text, Text> = Map(),
   pub readonly items: Map<Text, Listing> = Map(),
   pub readonly thresholds: Map<(Text, Kind), Threshold> = Map(),
-  pub readonly most_ampersands: Int = 0,  // in any one item's name
+  // The sizes of the items' keys that have an ampersand, by what stands before the first one.
+  pub readonly joined_key_sizes: Map<Text, List<Size>> = Map(),
 }
   // A trade has one threshold for each kind of measure, which is of that kind.
   claim every key, threshold in @thresholds { threshold.size.kind == key.1 }
@@ -117,7 +118,10 @@ pub fn Catalog.of(trades: [Trade]) -> Catalog {
 }
 
 fn Catalog.add_item(edit self, trade: Str, item: Item) {
-  @most_ampersands = max(@most_ampersands, item.name.text.count("&"))
+  if item.name.key.cut('&') is (head, some(_)) {
+    @joined_key_sizes.get_or_insert(head, []).push_unique(item.name.key.size)
+  }
+
   first = @items.get_or_insert(item.name.key, Listing { trade, item })
   if first.trade != trade or first.item.unit != item.unit {
     fail Problem {

@@ -4,8 +4,12 @@ import ./catalog { Catalog }
 import ./name { Name }
 import ./sheet { Problem, Row }
 
-// A way to read a list's first few parts as declared items. The last item begins at part `start`.
-data Reading { start: Int, last_item: Name, is_only_way: Bool }
+// An ampersand that's within a word, as in "T&G", joins nothing. A list is searched with one more
+// joint at its end, so that every item has one after it.
+const joint = " & "
+
+// Where the last item may begin, if a list is read as declared items as far as some offset.
+data Starts { earliest: Size, latest: Size }
 
 pub spec fn are_distinct(items: [Name]) -> Bool {
   every at, item in items {
@@ -40,57 +44,76 @@ fn read_list(row: Row, catalog: Catalog) -> List<Name> {
   claim if succeeds { result.size > 0 }
   claim if fails Problem(problem) { problem.place == row.place }
 
-  parts = parts_of(row.item.text)
-  var readings = readings_of(parts, catalog)
-  whole = readings[parts.size - 1] else {
-    last_read = readings.find_last_where(reading => reading is not none)
-    unread = if last_read is some(at) { parts[at + 1] } else { parts[0] }
-    if unread.is_empty() { fail row.problem("an item is missing beside '&'") }
-    fail row.problem("no item line declares '{unread}'")
+  list = row.item.key + joint
+  starts = starts_by_end(list, catalog)
+  if starts[list.size] is none {
+    unread = starts.find_last_where(found => found is not none) else 0
+    if list[unread..].starts_with("& ") { fail row.problem("an item is missing beside '&'") }
+    words = (row.item.text + joint).split(' ').list()[list[..unread].count(" ")..]
+    fail row.problem("no item line declares '{words.join(" ").cut_text(joint).0}'")
   }
 
-  if not whole.is_only_way {
+  keys = read_back(list, starts, is_earliest: true)
+  if keys != read_back(list, starts, is_earliest: false) {
     fail row.problem(
       "'{row.item.text}' can be read as more than one list of items; give each its own row"
     )
   }
 
-  var items = List<Name>(), end = parts.size
-  while end > 0 {
-    Reading { start, last_item, .. } =
-      take readings[end - 1].take() else panic("each reading follows on from another")
-    items.push(last_item)
+  as_written(keys, row.item.text)
+}
+
+// For each offset, how the list can be read if it ends there.
+fn starts_by_end(list: Str, catalog: Catalog) -> List<Starts?> {
+  var starts: List<Starts?> = List.filled(list.size + 1, none)
+  for start in 0..list.size {
+    if start > 0 and starts[start] is none { continue }
+    for size in item_sizes(list[start..], catalog) {
+      end = start + size + joint.size
+      starts[end] = Starts { earliest: starts[end]?.earliest else start, latest: start }
+    }
+  }
+
+  starts
+}
+
+// The size of each item's key that the rest of a list begins with. Only a few sizes are possible,
+// and trying just those keeps a long name from slowing every list.
+fn item_sizes(rest: Str, catalog: Catalog) -> List<Size> {
+  head = rest.cut('&').0
+  var sizes = catalog.joined_key_sizes.get(head) else List<Size>()
+  if head.size > 0 { sizes.push(head.size - 1) }
+  sizes.retain(
+    size => rest.slice(size, size + joint.size) == joint and catalog.items.has(rest[..size])
+  )
+  sizes
+}
+
+// The keys of one reading of the whole list. The two that this can give differ unless there's no
+// other.
+fn read_back(list: Str, starts: [Starts?], is_earliest: Bool) -> List<Str> {
+  var keys = List<Str>(), end = list.size
+  while starts[end] is some(found) {
+    start = if is_earliest { found.earliest } else { found.latest }
+    keys.push(list[start..end - joint.size])
     end = start
   }
 
-  items.reverse()
-  items
+  keys.reverse()
+  keys
 }
 
-// For each part, how the list can be read if it ends there.
-fn readings_of(parts: [Text], catalog: Catalog) -> List<Reading?> {
-  var readings = List<Reading?>()
-  for end in 0..parts.size {
-    var found: Reading? = none
-    for start in max(end - catalog.most_ampersands, 0)..=end {
-      is_only_start = start == 0 or (readings[start - 1]?.is_only_way else continue)
-      written = parts[start..end + 1].join(" & ").replace("  ", " ")  // A part may be empty.
-      last_item = Name.read(written) else continue
-      if catalog.items.has(last_item.key) {
-        found = Reading { start, last_item, is_only_way: is_only_start and found is none }
-      }
-    }
-
-    readings.push(found)
+// Gives each key the row's own spelling. A name's key has the same spaces as its text.
+fn as_written(keys: [Str], written: Str) -> List<Name> {
+  words = written.split(' ').list()
+  var items = List<Name>(), start = 0
+  for key in keys {
+    end = start + key.count(" ") + 1
+    items.push(Name { text: words[start..end].join(" "), key })
+    start = end + 1
   }
 
-  readings
-}
-
-// What stands between the ampersands. One that's within a word, as in "T&G", joins nothing.
-fn parts_of(written: Str) -> List<Text> {
-  words = written.split(' ').list()
-  words.split_where(word => word == "&").map(part => part.join(" "))
+  items
 }
 
 fn refuse_repeats(items: [Name], row: Row) {

@@ -51,6 +51,13 @@ test "a list that can be read in two ways stops the bill" {
 expect read_among(["A", "A & B", "B & C"], "A & B & C") == "A, B & C"
 expect read_among(["A &", "B & & C"], "A & & B & & C") == "A &, B & & C"
 
+test "a list keeps its own spelling, even where that's longer or shorter than a name's key" {
+  declared = ["Maße & Öl", "İz", "Cafe\u{301}", "ΟΔΟΣ"]
+  expect read_among(declared, "İz & MASSE & o\u{308}l & οδος & CAFÉ")
+    == "İz, MASSE & o\u{308}l, οδος, CAFÉ"
+  expect read_among(declared, "İz & Cafe\u{301} & Maße") == "s:1: no item line declares 'Maße'"
+}
+
 // Every way to cut the text into declared items, found by trying them all.
 fn all_readings(declared: [Str], written: Str) -> List<List<Str>> {
   var readings = List<List<Str>>()
