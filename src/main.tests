@@ -551,6 +551,46 @@ test "an ampersand may still be part of any name" with scenarios {
   })
 }
 
+test "another sheet's item can't take a list's quantities" with scenarios {
+  with_tool(() => {
+    write_file("site.txt", "trade Earthworks\nitem Cut: m3\nitem Fill: m3\nadd Cut & Fill: 10 m3\n")
+    write_file("road.txt", "trade Roads\nitem Cut & fill: m3\nadd Cut & fill: 1 m3\n")
+    expect run_command("site.txt")
+      == CommandResult { stdout: "Earthworks\n  Cut       10.000  m3\n  Fill      10.000  m3\n" }
+    expect run_command("road.txt") == CommandResult { stdout: "Roads\n  Cut & fill  1.000  m3\n" }
+    expect_refusal(
+      "site.txt road.txt",
+      "site.txt:4: 'Cut & Fill' can be read as more than one list of items: as 'Cut & fill' alone, or"
+        + " as 'Cut' and 'Fill'; rename an item, or give each its own row",
+    )
+  })
+}
+
+test "items whose names overlap may be declared, and billed by rows with one reading"
+    with scenarios {
+  with_tool(() => {
+    input = """
+      trade Earthworks
+      item Cut: m3
+      item Fill: m3
+      item Cut & fill: m3
+      item Load: m3
+      item Load & cart away: m3
+      add Fill & Cut: 10 m3
+      add Load & cart away: 4 m3
+      add Cut & Load & cart away: 2 m3
+      """
+    bill = """
+      Earthworks
+        Cut               12.000  m3
+        Fill              10.000  m3
+        Load & cart away   6.000  m3
+
+      """
+    expect run_command("", input: input) == CommandResult { stdout: bill }
+  })
+}
+
 test "a group or a trade ends with its sheet" with scenarios {
   with_tool(() => {
     write_file("open", "repeat Floors: 2")
