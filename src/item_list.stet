@@ -11,6 +11,19 @@ const joint = " & "
 // Where the last item may begin, if a list is read as declared items as far as some offset.
 data Starts { earliest: Size, latest: Size }
 
+spec fn joined(keys: [Text]) -> [u8] { keys.flat_map(key => key.bytes + " & ".bytes) }
+
+// The keys are all those of declared items, and spell the list. One item alone is a reading too.
+spec fn is_reading(keys: [Text], list: [u8], catalog: Catalog) -> Bool {
+  joined(keys) == list and every key in keys { catalog.items.has(key) }
+}
+
+pub spec fn lists(row: Row, keys: [Text], catalog: Catalog) -> Bool {
+  is_reading(keys, row.item.key.bytes + " & ".bytes, catalog)
+}
+
+pub spec fn keys_of(items: [Name]) -> [Text] { items.map(item => item.key) }
+
 pub spec fn are_distinct(items: [Name]) -> Bool {
   every at, item in items {
     every earlier in items[..at] { earlier.key != item.key }
@@ -26,6 +39,13 @@ pub fn items_of(row: Row, catalog: Catalog) -> List<Name> {
   // No row is for nothing, and none gives to an item twice.
   claim if succeeds { result.size > 0 and are_distinct(result) }
   claim if fails Problem(problem) { problem.place == row.place }
+
+  // A row that lists declared items goes to just those, or else stops the bill.
+  claim if succeeds {
+    every keys: List<Text> {
+      if lists(row, keys, catalog) { keys_of(result) == keys }
+    }
+  }
 
   // An item's own name is never taken for a list, and nor is a name with no ampersand.
   claim if catalog.items.has(row.item.key) or not row.item.text.has('&') {

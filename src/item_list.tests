@@ -70,24 +70,40 @@ fn all_readings(declared: [Str], written: Str) -> List<List<Str>> {
   readings
 }
 
-test "a list is accepted just if it has one reading, with no item twice" {
-  var declared = List<Str>(), parts = List<Str>()
-  for item in ["A", "B", "A & B", "B & A", "A & B & A"] {
+const overlapping: List<Text> = ["A", "B", "A & B", "B & A", "A & B & A"]
+
+fn each_catalog() -> List<Str> {
+  var declared = List<Str>()
+  for item in overlapping {
     if each(false, true) { declared.push(item) }
   }
 
-  for _ in 0..each(2..=4) { parts.push(each("A", "B")) }
-  written = parts.join(" & ")
-  found = read_among(declared, written)
-  if declared.has(written) {
-    expect found == written
-    return
-  }
+  declared
+}
 
+fn each_list() -> Text {
+  var parts = List<Str>()
+  for _ in 0..each(2..=4) { parts.push(each("A", "B")) }
+  parts.join(" & ")
+}
+
+test "a list is accepted just if it has one reading, with no item twice" {
+  (declared, written) = (each_catalog(), each_list())
+  found = read_among(declared, written)
   match all_readings(declared, written) {
     [] => expect found.starts_with("s:1: no item line declares")
     [only] if Set.of(only).size == only.size => expect found == only.join(", ")
     [_] => expect found.ends_with("twice")
     else => expect found.contains("more than one list")
+  }
+}
+
+test "declaring another item leaves a row with the same items, or stops the bill" {
+  (declared, written) = (each_catalog(), each_list())
+  before = read_among(declared, written)
+  if before.starts_with("s:1: ") { return }
+  for another in overlapping {
+    after = read_among(declared + [another[..]], written)
+    expect after == before or after.contains("more than one list")
   }
 }
