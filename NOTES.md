@@ -1,10 +1,7 @@
 # Notes
 
 ## Open questions
-1. An item's own name may have an `&`, as `Cut & fill` does. If `Cut` and `Fill` are items too,
-   should `add Cut & fill` stop the bill? It goes to `Cut & fill` alone, so that rule 4 holds and no
-   sheet's bill changes. But `add Fill & Cut` lists the other two, so there the order of the words
-   matters.
+None.
 
 ## Rules that must always hold
 1. Every multiplier around a row applies to it exactly once, whether it adds or deducts.
@@ -24,8 +21,10 @@
 10. A sum is exact, and never mixes kinds of measure.
 11. A row for several items gives each of them just what a row of its own would, with the same
     figures in the same place.
-12. The order of the items on a row never changes a total. An item's whole name is no list (see
-    the open question).
+12. A row that lists declared items goes to just those items, in whatever order they're written, or
+    else stops the bill.
+13. Declaring another item never moves a row's quantity to a different item. At most, it stops the
+    bill.
 
 ## Other rules
 - A void in an item that's measured by volume is judged by its volume, and not by its face area.
@@ -35,6 +34,8 @@
   item another trade or unit, or a trade another threshold, stops the bill.
 - A row is refused for a missing, undeclared or repeated item before its kind and thresholds are
   checked, which is done item by item, from the left.
+- A reading that lists an item twice is still a reading, so with the items `Cut` and `Cut & cut`,
+  `add Cut & cut` stops the bill.
 - An `&` that touches a word, as in `T&G` or `Plaster &Emulsion`, is part of a name.
 - Names match by Unicode's default rules for case, so Turkish ı and İ don't pair with I and i.
 - Trades and items are billed in the order of their first declaration, with that spelling. An item

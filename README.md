@@ -99,9 +99,12 @@ side.
 - `--workings` shows the row under each of its items, in that item's unit.
 - The bill stops at the row if an item is missing, undeclared or listed twice, is another kind of
   measure, or has no threshold for a deduction.
-- An item's own name may have an `&`. A row that's written as that whole name, as in
-  `add Cut & fill`, is always for that item alone. It may be listed with others, as in
-  `add Cut & fill & Disposal`, but a list that could be read in two ways stops the bill.
+- An item's own name may have an `&`, and it may be listed with others, as in
+  `add Cut & fill & Disposal`.
+- A row that can be read in two ways stops the bill, and the message gives both. An item's whole
+  name is just one reading. So if `Cut`, `Fill` and `Cut & fill` are all declared, whatever their
+  trades, units or sheets, `add Cut & fill` is refused until one is renamed. Declaring all three is
+  no mistake, and `add Fill & Cut` still has just one reading.
 
 ## Names and sums
 
@@ -201,13 +204,11 @@ of memory. Three jobs that they share are only tested:
 
 **A row's items** (src/item_list.stet, src/bill.stet)
 
-- A row that's accepted is for at least one item, and for none twice. A declared item's whole name
-  is never taken for a list, and nor is a name with no `&`.
+- A row that's accepted is for at least one item, and for none twice. A name with no `&` is never
+  taken for a list.
 - A row gives each of its items just what a row of its own would, and gives nothing to any other.
 - The order of a row's items changes no amount, so long as both orders are taken to mean the same
-  items. They aren't if one order spells another item's name. With the items `Cut`, `Fill` and
-  `Cut & fill`, on any of the sheets, `add Fill & Cut` goes to the first two, but `add Cut & Fill`
-  goes to the third alone, with no warning.
+  items.
 
 **Totals** (src/bill.stet)
 

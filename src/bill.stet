@@ -291,7 +291,7 @@ fn work_out_items(row: Row, repeats: Nat, catalog: Catalog, edit workings: List<
   }
 
   // Most rows have one item, and are quicker without a list.
-  if names_one_item(row, catalog) {
+  if names_one_item(row) {
     workings.push(work_out_row(row, repeats, catalog))
     return
   }

@@ -30,9 +30,7 @@ pub spec fn are_distinct(items: [Name]) -> Bool {
   }
 }
 
-pub fn names_one_item(row: Row, catalog: Catalog) -> Bool {
-  not row.item.text.has('&') or catalog.items.has(row.item.key)
-}
+pub fn names_one_item(row: Row) -> Bool { not row.item.key.has('&') }
 
 // Returns the row's items, in the order that they're written.
 pub fn items_of(row: Row, catalog: Catalog) -> List<Name> {
@@ -47,19 +45,18 @@ pub fn items_of(row: Row, catalog: Catalog) -> List<Name> {
     }
   }
 
-  // An item's own name is never taken for a list, and nor is a name with no ampersand.
-  claim if catalog.items.has(row.item.key) or not row.item.text.has('&') {
-    succeeds and result == [row.item]
-  }
+  // A name with no ampersand is never taken for a list.
+  claim if not row.item.key.has('&') { succeeds and result == [row.item] }
 
-  if names_one_item(row, catalog) { return [row.item] }
+  if names_one_item(row) { return [row.item] }
 
   items = read_list(row, catalog)
   refuse_repeats(items, row)
   items
 }
 
-// Nothing is guessed: there has to be just one way to group the parts into declared items.
+// Nothing is guessed: there has to be just one way to group the parts into declared items, even if
+// they spell an item's whole name.
 fn read_list(row: Row, catalog: Catalog) -> List<Name> {
   claim if succeeds { result.size > 0 }
   claim if fails Problem(problem) { problem.place == row.place }
@@ -74,13 +71,21 @@ fn read_list(row: Row, catalog: Catalog) -> List<Name> {
   }
 
   keys = read_back(list, starts, is_earliest: true)
-  if keys != read_back(list, starts, is_earliest: false) {
+  other_keys = read_back(list, starts, is_earliest: false)
+  if keys != other_keys {
     fail row.problem(
-      "'{row.item.text}' can be read as more than one list of items; give each its own row"
+      "'{row.item.text}' can be read as more than one list of items: as {quoted(keys, catalog)},"
+        + " or as {quoted(other_keys, catalog)}; rename an item, or give each its own row"
     )
   }
 
-  as_written(keys, row.item.text)
+  if keys.size == 1 { [row.item] } else { as_written(keys, row.item.text) }
+}
+
+// Spells the items as they were declared, so that the one to rename can be found.
+fn quoted(keys: [Str], catalog: Catalog) -> Text {
+  names = keys.map(key => "'{catalog.items[key].item.name.text}'")
+  if names is [only] { "{only} alone" } else { names.join(" and ") }
 }
 
 // For each offset, how the list can be read if it ends there.

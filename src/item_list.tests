@@ -36,16 +36,22 @@ test "an ampersand needs an item on each side" {
   expect listed(written) == "s:1: an item is missing beside '&'"
 }
 
-test "a row that's written as one item's whole name is for that item alone" {
-  expect read_among(["Cut", "Fill", "Cut & fill"], "Cut & fill") == "Cut & fill"
-  expect read_among(["Cut", "Cut & cut"], "Cut & cut") == "Cut & cut"
+test "an item's whole name is for that item alone, if it's no list of others" {
+  expect read_among(["Cut", "Cut & fill"], "Cut & fill") == "Cut & fill"
   expect read_among(["Cut", "Cut &"], "Cut &") == "Cut &"
 }
 
-test "a list that can be read in two ways stops the bill" {
-  declared = each(["A", "B", "C", "A & B"], ["A", "C", "A & B", "B & C"])
-  expect read_among(declared, "A & B & C")
-    == "s:1: 'A & B & C' can be read as more than one list of items; give each its own row"
+test "a row that can be read in two ways stops the bill, and is shown both" {
+  (declared, written, readings) = each(
+    ("Cut,Fill,Cut & fill", "Cut & fill", "'Cut & fill' alone, or as 'Cut' and 'Fill'"),
+    ("Cut,Cut & cut", "Cut & cut", "'Cut & cut' alone, or as 'Cut' and 'Cut'"),
+    ("A,B & C,A & B & C", "a & b & c", "'A & B & C' alone, or as 'A' and 'B & C'"),
+    ("A,B,C,A & B", "A & B & C", "'A & B' and 'C', or as 'A' and 'B' and 'C'"),
+    ("A,C,A & B,B & C", "A & B & C", "'A' and 'B & C', or as 'A & B' and 'C'"),
+  )
+  expect read_among(declared.split(',').list(), written)
+    == "s:1: '{written}' can be read as more than one list of items: as {readings};"
+      + " rename an item, or give each its own row"
 }
 
 expect read_among(["A", "A & B", "B & C"], "A & B & C") == "A, B & C"

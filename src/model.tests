@@ -246,6 +246,7 @@ table Mistake     | line: Str                         | message: Str {
   one_unjudged    | "deduct cornice & cuts: 1 m"      | "the trade of 'cuts' has no threshold"
   one_missing     | "add & paint: 1 m2"               | "an item is missing"
   listed_twice    | "add paint & Paint: 1 m2"         | "this row lists 'Paint' twice"
+  two_readings    | "add cuts & doors: 1 m"           | "'cuts & doors' can be read as more than one list"
   no_keyword      | "plaster: 1 m2"                   | "a line begins with"
   no_unit         | "add plaster: 4.2 x 2.7 m"        | "'4.2' needs a unit"
   multiplier      | "threshold 200 x 200 mm"          | "a threshold takes no multiplier"
@@ -259,7 +260,7 @@ table Mistake     | line: Str                         | message: Str {
 
 test "one bad line stops the bill, wherever it is" (before: Steps, mistake: Mistake, after: Steps)
     with scenarios {
-  var model = Model { sheets: [["trade sawing", "item cuts: m"]] }
+  var model = Model { sheets: [["trade sawing", "item cuts: m", "item cuts & doors: m"]] }
   for step in before { model.follow(step) }
   if mistake.line.starts_with("threshold") { _ = model.write("trade glazing") }
   place = model.write(mistake.line)
