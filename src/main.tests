@@ -591,6 +591,23 @@ test "items whose names overlap may be declared, and billed by rows with one rea
   })
 }
 
+test "a slip in a name with an ampersand is quoted whole" with scenarios {
+  items = each("Mist & two coat", "Plaster & Mist & two coat & Skim")
+  with_tool(() => {
+    write_file(
+      "a.txt",
+      """
+        trade Finishes
+        item Plaster: m2
+        item Skim: m2
+        item Mist & two coats: m2
+        add {items}: 1 m2
+        """,
+    )
+    expect_refusal("a.txt", "a.txt:5: no item line declares 'Mist & two coat'")
+  })
+}
+
 test "a group or a trade ends with its sheet" with scenarios {
   with_tool(() => {
     write_file("open", "repeat Floors: 2")
