@@ -36,6 +36,14 @@ test "an ampersand needs an item on each side" {
   expect listed(written) == "s:1: an item is missing beside '&'"
 }
 
+test "unknown words are quoted whole, whatever stands before and after them" {
+  before = each("", "Plaster & ", "Mix 1:3 & Cut & fill & ")
+  unknown =
+    each("Oil & wax", "Cut & fil", "Cut & cart & Fill", "Mist & Plasters", "Öl & T&G", "A & & B")
+  after = each("", " & Mist coat", " & Cut & fill", " & T&G boards & Stain")
+  expect listed(before + unknown + after) == "s:1: no item line declares '{unknown}'"
+}
+
 test "an item's whole name is for that item alone, if it's no list of others" {
   expect read_among(["Cut", "Cut & fill"], "Cut & fill") == "Cut & fill"
   expect read_among(["Cut", "Cut &"], "Cut &") == "Cut &"
@@ -76,6 +84,19 @@ fn all_readings(declared: [Str], written: Str) -> List<List<Str>> {
   readings
 }
 
+// What follows the most parts that can be read, up to a part at which a declared item begins.
+fn unknown_words(declared: [Str], written: Str) -> Text {
+  parts = written.split_text(" & ")
+  var start = parts.size - 1
+  while start > 0 and all_readings(declared, parts[..start].join(" & ")).is_empty() { start -= 1 }
+  for end in start + 1..parts.size {
+    rest = parts[end..].join(" & ") + " & "
+    if declared.any(item => rest.starts_with("{item} & ")) { return parts[start..end].join(" & ") }
+  }
+
+  parts[start..].join(" & ")
+}
+
 const overlapping: List<Text> = ["A", "B", "A & B", "B & A", "A & B & A"]
 
 fn each_catalog() -> List<Str> {
@@ -97,7 +118,7 @@ test "a list is accepted just if it has one reading, with no item twice" {
   (declared, written) = (each_catalog(), each_list())
   found = read_among(declared, written)
   match all_readings(declared, written) {
-    [] => expect found.starts_with("s:1: no item line declares")
+    [] => expect found == "s:1: no item line declares '{unknown_words(declared, written)}'"
     [only] if Set.of(only).size == only.size => expect found == only.join(", ")
     [_] => expect found.ends_with("twice")
     else => expect found.contains("more than one list")
