@@ -98,7 +98,8 @@ side.
   be too small for the next.
 - `--workings` shows the row under each of its items, in that item's unit.
 - The bill stops at the row if an item is missing, undeclared or listed twice, is another kind of
-  measure, or has no threshold for a deduction.
+  measure, or has no threshold for a deduction. Unknown words are quoted up to the next declared
+  item, or the list's end.
 - An item's own name may have an `&`, and it may be listed with others, as in
   `add Cut & fill & Disposal`.
 - A row that can be read in two ways stops the bill, and the message gives both. An item's whole

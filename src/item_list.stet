@@ -66,8 +66,7 @@ fn read_list(row: Row, catalog: Catalog) -> List<Name> {
   if starts[list.size] is none {
     unread = starts.find_last_where(found => found is not none) else 0
     if list[unread..].starts_with("& ") { fail row.problem("an item is missing beside '&'") }
-    words = (row.item.text + joint).split(' ').list()[list[..unread].count(" ")..]
-    fail row.problem("no item line declares '{words.join(" ").cut_text(joint).0}'")
+    fail row.problem("no item line declares '{unknown_words(row.item, list, unread, catalog)}'")
   }
 
   keys = read_back(list, starts, is_earliest: true)
@@ -80,6 +79,18 @@ fn read_list(row: Row, catalog: Catalog) -> List<Name> {
   }
 
   if keys.size == 1 { [row.item] } else { as_written(keys, row.item.text) }
+}
+
+// The row's own words from an offset in its list, up to the next declared item or the list's end.
+fn unknown_words(written: Name, list: Str, start: Size, catalog: Catalog) -> Text {
+  var end = start + 1
+  while end < list.size {
+    if list.bytes[..end].ends_with(joint) and item_sizes(list[end..], catalog).size > 0 { break }
+    end += 1
+  }
+
+  words = written.text.split(' ').list()
+  words[list[..start].count(" ")..list[..end].count(" ") - 1].join(" ")
 }
 
 // Spells the items as they were declared, so that the one to rename can be found.

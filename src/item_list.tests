@@ -85,7 +85,7 @@ fn all_readings(declared: [Str], written: Str) -> List<List<Str>> {
 }
 
 // What follows the most parts that can be read, up to a part at which a declared item begins.
-fn unknown_words(declared: [Str], written: Str) -> Text {
+fn expected_quotation(declared: [Str], written: Str) -> Text {
   parts = written.split_text(" & ")
   var start = parts.size - 1
   while start > 0 and all_readings(declared, parts[..start].join(" & ")).is_empty() { start -= 1 }
@@ -118,7 +118,7 @@ test "a list is accepted just if it has one reading, with no item twice" {
   (declared, written) = (each_catalog(), each_list())
   found = read_among(declared, written)
   match all_readings(declared, written) {
-    [] => expect found == "s:1: no item line declares '{unknown_words(declared, written)}'"
+    [] => expect found == "s:1: no item line declares '{expected_quotation(declared, written)}'"
     [only] if Set.of(only).size == only.size => expect found == only.join(", ")
     [_] => expect found.ends_with("twice")
     else => expect found.contains("more than one list")
