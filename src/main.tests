@@ -384,6 +384,45 @@ test "a count that a name brings into a threshold stops the bill there" with sce
   })
 }
 
+test "feet, a dash and inches stop the bill at their line, and are shown both ways" with scenarios {
+  (lines, line, feet, inches) = each(
+    ("add Skirting: (12 ft - 6 in + 10 ft - 3 in)", 3, "12", "6"),
+    ("add Skirting: 12 ft - 6 in", 3, "12", "6"),
+    ("add Skirting: 12 ft 6 in\nlet Run: (1 m + 2 x 9ft - 11.5in)", 4, "9", "11.5"),
+    ("deduct Skirting: (3 ft - 0 in)", 3, "3", "0"),
+    ("threshold (1 ft - 6 in)", 3, "1", "6"),
+    ("repeat Bays: (2 ft - 1 in)\nend", 3, "2", "1"),
+  )
+  with_tool(() => {
+    write_file("a.txt", "trade Joinery\nitem Skirting: ft\n{lines}\n")
+    expect_refusal(
+      "a.txt",
+      "a.txt:{line}: '{feet} ft - {inches} in' can be read in two ways; write '{feet} ft {inches} in'"
+        + " for feet and inches, or '({feet} ft 0 in - {inches} in)' to subtract",
+    )
+  })
+}
+
+test "any other length may be taken from feet" with scenarios {
+  with_tool(() => {
+    input = """
+      trade Joinery
+      item Skirting: ft
+      let Run: 12 ft
+      add Skirting: (12 ft 0 in - 6 in)
+      add Skirting: (20 ft - 36 in)
+      add Skirting: (10 ft - 12 in)
+      add Skirting: (12 ft - 2 x 3 in)
+      add Skirting: (12 ft - (6 in))
+      add Skirting: ([Run] - 6 in)
+      add Skirting: (12.5 ft - 6 in)
+      add Skirting: (12 ft - 2 ft 6 in)
+      """
+    expect run_command("", input: input)
+      == CommandResult { stdout: "Joinery\n  Skirting  93.50  ft\n" }
+  })
+}
+
 test "one row serves several trades, each with its own threshold" with scenarios {
   with_tool(() => {
     write_file(
