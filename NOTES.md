@@ -25,6 +25,7 @@ None.
     else stops the bill.
 13. Declaring another item never moves a row's quantity to a different item. At most, it stops the
     bill.
+14. Whole feet, a dash and under twelve inches are never billed as a subtraction.
 
 ## Other rules
 - A void in an item that's measured by volume is judged by its volume, and not by its face area.

@@ -133,8 +133,14 @@ multiplier stays a multiplier.
 **A sum** is terms joined by `+` and `-`, inside round brackets, which nest up to 100 deep on a
 line. Each term is figures joined by `x`, which is worked first.
 
-- A minus needs a space on each side, so `(8 ft-6 in)` is refused. There's no leading sign, and no
-  `x` may be left out.
+- A minus needs a space on each side, so `(8 m-6 m)` is refused. There's no leading sign, and no `x`
+  may be left out.
+- A drawing's `12' - 6"` is twelve and a half feet. So a minus stops the bill, in brackets or out, if
+  it has a whole number of `ft` (with no decimal point) directly before it, and a number of `in`
+  below 12 directly after. Write `12 ft 6 in` for feet and inches, or `(12 ft 0 in - 6 in)` to
+  subtract.
+- That check goes no further. `(20 ft - 36 in)`, `(12.0 ft - 6 in)`, `(12 ft - 2 x 3 in)`,
+  `(12 ft - (6 in))` and `([Run] - 6 in)` are all subtractions, with no warning.
 - The terms are all counts, which make a multiplier, or all lengths, which make one length with
   their multipliers worked into it. Areas and volumes keep rows of their own.
 - A sum may be zero, or dip below zero on the way, but one that ends below zero stops the bill.

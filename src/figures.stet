@@ -68,7 +68,27 @@ fn read_factor(edit input: Scanner, depth: Int) -> Factor {
   start = input.offset()
   _ = input.eat("+") or input.eat("-")
   _ = input.eat_chars_while(c => not ends_a_figure(c))
-  :figure(parse_factor(unicode.trim(input.text_since(start))))
+  written = unicode.trim(input.text_since(start))
+  figure = parse_factor(written)
+  if input.rest.strip_prefix("-") is some(after) { refuse_dashed_inches(written, after) }
+
+  :figure(figure)
+}
+
+// A drawing gives twelve and a half feet as 12' - 6", so "12 ft - 6 in" may be no subtraction.
+// `before` is the figure before a minus, and `after` is all that follows it.
+fn refuse_dashed_inches(before: Str, after: Str) {
+  feet = number_before("ft", before) else return
+  var input = scan.new(after)
+  inches = number_before("in", input.eat_chars_while(c => not ends_a_figure(c))) else return
+  length = Quantity.read(inches, :inch) else return
+  if not feet.has('.') and length.ticks.compare(Unit.ft.ticks()) < 0 {
+    fail Mistake.dashed_inches(feet, inches)
+  }
+}
+
+fn number_before(symbol: Str, figure: Str) -> Str? {
+  unicode.trim(try unicode.trim(figure).strip_suffix(symbol))
 }
 
 // Reads what's inside round brackets, and the one that closes them.
@@ -83,7 +103,7 @@ fn read_terms(edit input: Scanner, depth: Int) -> List<Term> {
   }
 }
 
-// Without its spaces it may be a hyphen, as in "8 ft-6 in", which is more than 8 ft and not less.
+// Without its spaces it may be a hyphen, as in "2-3 m".
 // Every run of white space is a single space by the time that a line's figures are read.
 fn is_at_minus(input: Scanner) -> Bool {
   input.text_since(0).ends_with(" ") and input.rest.starts_with("- ")

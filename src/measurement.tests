@@ -101,7 +101,7 @@ test "a sum of lengths is one length, with its terms' multipliers worked into it
   expect parse("(2 x 10 m+2 x 6 m - 4 x 215 mm) x 3 m") == measured(1, "93.42", :m2)
   expect parse("(10 m - 3 m - 2 m)") == measured(1, "5", :m)
   expect parse("(10 m - 2 x (3 m - 2 m))") == measured(1, "8", :m)
-  expect parse("(8 ft - 6 in)") == measured(1, "90", :inch)
+  expect parse("(8 ft 0 in - 6 in)") == measured(1, "90", :inch)
   expect parse("(1 yd + 0.000000000000000001 mm - 3 ft)")
     == measured(1, "0.000000000000000001", :mm)
 }
@@ -122,7 +122,9 @@ test "a sum may be zero or dip below it, but may not end below it" {
 test "of all pairs of units, only two lengths or two counts make a sum" {
   (first, second) = (each(Unit.all), each(Unit.all))
   text = "(1 {first.symbol()} {each("+", "-")} 0 {second.symbol()})"
-  if first.kind is :area | :volume or second.kind is :area | :volume {
+  if text == "(1 ft - 0 in)" {
+    expect parse(text) fails :dashed_inches("1", "0")
+  } else if first.kind is :area | :volume or second.kind is :area | :volume {
     expect parse(text) fails :bad_term(_)
   } else if first.kind != second.kind {
     expect parse(text) fails :mixed_sum
@@ -134,7 +136,7 @@ test "of all pairs of units, only two lengths or two counts make a sum" {
 expect parse("(4 m x 3 m - 1 m x 1 m)") fails :bad_term(:area)
 
 test "a sign stands between two terms in brackets, and a minus has a space on each side" {
-  text = each("(8 ft-6 in)", "(8 ft -6 in)", "(8 ft- 6 in)", "((3)-(2))", "8 ft-6 in", "(3 -)")
+  text = each("(8 m-6 in)", "(8 ft -16 in)", "(8 ft- 6 mm)", "((3)-(2))", "8 m-6 m", "(3 -)")
   expect parse(text) fails :unspaced_minus
   expect parse(each("4 m + 3 m", "4 m - 3 m", "(4 m)+(3 m)")) fails :sum_outside_brackets
   expect parse(
@@ -142,6 +144,15 @@ test "a sign stands between two terms in brackets, and a minus has a space on ea
   ) fails :bad_number(_)
   expect parse(each("(4 +)", "(4 - )")) fails :missing_number
 }
+
+test "whole feet, a dash and under twelve inches are refused, however they're spaced" {
+  dashed = "8 ft{each(" - ", "-", " -", "- ")}6 in"
+  text = each("{dashed}", "({dashed})", "2 x {dashed} x 3 m", "(20 ft - ({dashed} + 1 m))")
+  expect parse(text) fails :dashed_inches("8", "6")
+}
+
+expect parse("(8 ft - 11.999999999999999999 in)") fails :dashed_inches(_, _)
+expect parse("(8 ft - 12.0 in)") == measured(1, "7", :ft)
 
 test "a threshold may be a sum, but only with no count in it" {
   expect parse_threshold("(1 m - 500 mm) x 1 m") == Quantity.read("0.5", :m2)

@@ -254,6 +254,7 @@ table Mistake     | line: Str                         | message: Str {
   unknown_name    | "add plaster: [Wall]"             | "no let line gives 'Wall'"
   circle          | "let Wall: [Wall]"                | "'Wall' depends on itself"
   unused_name     | "let Wall: (1 m - [Storey])"      | "this sum ends below zero"
+  dashed_inches   | "add skirting: (12 ft - 6 in)"    | "'12 ft - 6 in' can be read in two ways"
   summed_vents    | "deduct cornice: (2 x 1 m + 1 m)" | "a sum in a deduction is one side"
   hidden_row      | "// hall\radd plaster: 1 m2"      | "lines have to end with LF or CR LF"
 }
