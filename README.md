@@ -119,6 +119,14 @@ Names and round brackets may stand wherever a figure does: in a row, a `repeat`,
     deduct Plaster: [Vents]                   // twenty small openings
     deduct Plaster: (6 m - 2 x 215 mm) x 1 m  // one opening, 5.57 m long
 
+**Take care with a girth in a deduction.** The 2 in `[Girth]` is a multiplier, so a band around the
+room is judged as two openings, each half its size. With a threshold of 0.5 m2, the first row below
+takes nothing off, though the band is 0.73 m2, and only `--workings` shows that. To make it one
+opening, write out each side, as the second row does.
+
+    deduct Plaster: [Girth] x 50 mm                          // two of 0.365 m2, both too small
+    deduct Plaster: (4.2 m + 3.1 m + 4.2 m + 3.1 m) x 50 mm  // one of 0.73 m2, deducted
+
 **A name** gives just what its figures would, written out in round brackets in its place, so its
 multiplier stays a multiplier.
 

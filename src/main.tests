@@ -306,6 +306,23 @@ test "a count that a name brings into a sum stops the bill at the deduction" wit
   })
 }
 
+test "a girth's 2 makes two openings, and a band with each side written out is one" with scenarios {
+  with_tool(() => {
+    input = """
+      trade Plastering
+      threshold 0.5 m2
+      item Plaster: m2
+      item Skim: m2
+      let Girth: 2 x (4.2 m + 3.1 m)
+      add Plaster & Skim: [Girth] x 2.7 m
+      deduct Plaster: [Girth] x 50 mm
+      deduct Skim: (4.2 m + 3.1 m + 4.2 m + 3.1 m) x 50 mm
+      """
+    expect run_command("", input: input)
+      == CommandResult { stdout: "Plastering\n  Plaster   39.42  m2\n  Skim      38.69  m2\n" }
+  })
+}
+
 test "areas keep rows of their own" with scenarios {
   with_tool(() => {
     write_file(
