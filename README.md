@@ -166,9 +166,9 @@ The rules listed here are proved for every input, but say nothing of a run that 
 of memory. Three jobs that they share are only tested:
 
 - **Making sense of a line's text.** That's what a line has to look like, which spellings of a name
-  are the same, and how figures are split into numbers, units, names, brackets and terms. It's also
-  how a list is split at its `&`s: which items it's taken to mean, and which lists are refused. The
-  rules about figures and items begin from what was found.
+  are the same, and how figures are split into numbers, units, names, brackets and terms. That
+  includes refusing a minus between feet and inches. The rules about figures and items begin from
+  what was found.
 - **Giving a bill whenever nothing is wrong.** Where a rule says just what stops the bill, it's about
   that one step, and not the whole command.
 - **Messages and warnings.** That includes which item a message names, and which line it points to,
@@ -219,11 +219,15 @@ of memory. Three jobs that they share are only tested:
 
 **A row's items** (src/item_list.stet, src/bill.stet)
 
+- A row that lists declared items goes to just those items, or else stops the bill. So one that can
+  be read in two ways always stops it, even if one of them is an item's whole name.
+- Declaring more items never moves a row to other ones. At most, it stops the bill.
 - A row that's accepted is for at least one item, and for none twice. A name with no `&` is never
   taken for a list.
 - A row gives each of its items just what a row of its own would, and gives nothing to any other.
-- The order of a row's items changes no amount, so long as both orders are taken to mean the same
-  items.
+- If a row's items are accepted in two orders, each item gets the same amount from both.
+- An item's whole name is only refused as a list if it can be read as one. That a list with just one
+  reading, and no item twice, is always accepted is only tested. So is how long a list takes.
 
 **Totals** (src/bill.stet)
 

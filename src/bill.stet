@@ -117,13 +117,24 @@ pub proof fn each_item_gets_its_own_row(row: Row, items: [Name], catalog: Catalo
   require items_of(row, catalog) returns listed and listed == items
   require is_billable_to_all(row, catalog)
 
+  // A row of its own is never refused, by `own_row_is_for_its_item`.
   claim every item in items {
-    amount_for(item.key, :row(row), catalog)
-      == amount_for(item.key, :row(row.for_item(item)), catalog)
+    if items_of(row.for_item(item), catalog) returns _ {
+      amount_for(item.key, :row(row), catalog)
+        == amount_for(item.key, :row(row.for_item(item)), catalog)
+    }
   }
 
   claim every key: Text {
     if not items.any(item => item.key == key) { amount_for(key, :row(row), catalog) == 0 }
+  }
+
+  prove every item in items {
+    if items_of(row.for_item(item), catalog) returns alone {
+      alone.size == 1 and alone[0].key == item.key
+    }
+  } by {
+    item_list.own_row_is_for_its_item(row, items, row.for_item(item), catalog)
   }
 }
 

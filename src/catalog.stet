@@ -17,6 +17,13 @@ pub type Catalog {
   // A trade has one threshold for each kind of measure, which is of that kind.
   claim every key, threshold in @thresholds { threshold.size.kind == key.1 }
 
+  // A search by size can't miss an item.
+  claim every key, _ in @items {
+    if key.has('&') {
+      @joined_key_sizes.get(key.cut('&').0) is some(sizes) and sizes.has(key.size)
+    }
+  }
+
 // `other` gives this item, which `trade` declared, another trade or unit.
 spec fn contradicts_item(other: Trade, trade: Text, item: Item) -> Bool {
   any again in other.items {

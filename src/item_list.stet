@@ -1,5 +1,7 @@
 // Reads which items a row is for, as in "Plaster & Emulsion". An item's own name may have an
 // ampersand too, as "Cut & fill" does, so this has to wait until all the items are declared.
+part item_list_rules
+
 import ./catalog { Catalog }
 import ./name { Name }
 import ./sheet { Problem, Row }
@@ -11,15 +13,20 @@ const joint = " & "
 // Where the last item may begin, if a list is read as declared items as far as some offset.
 data Starts { earliest: Size, latest: Size }
 
-spec fn joined(keys: [Text]) -> [u8] { keys.flat_map(key => key.bytes + " & ".bytes) }
+spec fn joined(keys: [Text]) -> [u8] { keys.flat_map(key => key.bytes + joint.bytes) }
 
 // The keys are all those of declared items, and spell the list. One item alone is a reading too.
 spec fn is_reading(keys: [Text], list: [u8], catalog: Catalog) -> Bool {
   joined(keys) == list and every key in keys { catalog.items.has(key) }
 }
 
+// The row lists these declared items, in this order.
 pub spec fn lists(row: Row, keys: [Text], catalog: Catalog) -> Bool {
-  is_reading(keys, row.item.key.bytes + " & ".bytes, catalog)
+  is_reading(keys, row.item.key.bytes + joint.bytes, catalog)
+}
+
+spec fn has_reading_as_others(row: Row, catalog: Catalog) -> Bool {
+  any keys: List<Text> { lists(row, keys, catalog) and keys != [row.item.key] }
 }
 
 pub spec fn keys_of(items: [Name]) -> [Text] { items.map(item => item.key) }
@@ -45,24 +52,66 @@ pub fn items_of(row: Row, catalog: Catalog) -> List<Name> {
     }
   }
 
+  // It's only ever taken for declared items that spell it.
+  claim if succeeds and row.item.key.has('&') { lists(row, keys_of(result), catalog) }
+
+  // An item's whole name is only refused if it's a list too.
+  claim if fails and catalog.items.has(row.item.key) { has_reading_as_others(row, catalog) }
+
   // A name with no ampersand is never taken for a list.
   claim if not row.item.key.has('&') { succeeds and result == [row.item] }
 
-  if names_one_item(row) { return [row.item] }
+  if names_one_item(row) {
+    prove every keys: List<Text> {
+      if lists(row, keys, catalog) { keys == [row.item.key] }
+    } by {
+      no_ampersand_is_no_list(row, keys, catalog)
+    }
 
+    return [row.item]
+  }
+
+  proof whole_name_is_a_reading(row, catalog)
   items = read_list(row, catalog)
   refuse_repeats(items, row)
   items
 }
 
+// Declaring more items never moves a row to other ones. At most, it stops the bill.
+pub proof fn more_items_move_no_row(row: Row, catalog: Catalog, larger: Catalog) {
+  require every key, _ in catalog.items { larger.items.has(key) }
+
+  claim if items_of(row, catalog) returns items and items_of(row, larger) returns later {
+    keys_of(later) == keys_of(items)
+  }
+
+  if items_of(row, catalog) returns items and row.item.key.has('&') {
+    prove lists(row, keys_of(items), larger)
+  }
+}
+
 // Nothing is guessed: there has to be just one way to group the parts into declared items, even if
 // they spell an item's whole name.
 fn read_list(row: Row, catalog: Catalog) -> List<Name> {
-  claim if succeeds { result.size > 0 }
+  claim if succeeds { result.size > 0 and lists(row, keys_of(result), catalog) }
+  claim if succeeds {
+    every keys: List<Text> {
+      if lists(row, keys, catalog) { keys_of(result) == keys }
+    }
+  }
+
+  claim if fails and catalog.items.has(row.item.key) { has_reading_as_others(row, catalog) }
   claim if fails Problem(problem) { problem.place == row.place }
 
   list = row.item.key + joint
   starts = starts_by_end(list, catalog)
+  proof whole_name_is_a_reading(row, catalog)
+  prove every keys: List<Text> {
+    if lists(row, keys, catalog) { is_found(keys, list, starts, list.size) }
+  } by {
+    every_reading_is_found(keys, list, starts, list.size, catalog)
+  }
+
   if starts[list.size] is none {
     unread = starts.find_last_where(found => found is not none) else 0
     if list[unread..].starts_with("& ") { fail row.problem("an item is missing beside '&'") }
@@ -71,6 +120,9 @@ fn read_list(row: Row, catalog: Catalog) -> List<Name> {
 
   keys = read_back(list, starts, is_earliest: true)
   other_keys = read_back(list, starts, is_earliest: false)
+  proof is_read_back(list, starts, list.size, true, catalog)
+  proof is_read_back(list, starts, list.size, false, catalog)
+  prove lists(row, keys, catalog) and lists(row, other_keys, catalog)
   if keys != other_keys {
     fail row.problem(
       "'{row.item.text}' can be read as more than one list of items: as {quoted(keys, catalog)},"
@@ -94,17 +146,33 @@ fn unknown_words(written: Name, list: Str, start: Size, catalog: Catalog) -> Tex
 }
 
 // Spells the items as they were declared, so that the one to rename can be found.
-fn quoted(keys: [Str], catalog: Catalog) -> Text {
+fn quoted(keys: [Text], catalog: Catalog) -> Text {
   names = keys.map(key => "'{catalog.items[key].item.name.text}'")
   if names is [only] { "{only} alone" } else { names.join(" and ") }
 }
 
 // For each offset, how the list can be read if it ends there.
 fn starts_by_end(list: Str, catalog: Catalog) -> List<Starts?> {
+  claim are_starts(result, list, list.size, catalog)
+
   var starts: List<Starts?> = List.filled(list.size + 1, none)
   for start in 0..list.size {
+    invariant are_starts(starts, list, start, catalog)
+
     if start > 0 and starts[start] is none { continue }
-    for size in item_sizes(list[start..], catalog) {
+    spec before = starts
+    sizes = item_sizes(list[start..], catalog)
+    for at, size in sizes {
+      invariant starts.size == before.size
+      invariant every end in 0..starts.size {
+        starts[end]
+          == if sizes[..at].any(done => start + done + joint.size == end) {
+            Starts { earliest: before[end]?.earliest else start, latest: start }
+          } else {
+            before[end]
+          }
+      }
+
       end = start + size + joint.size
       starts[end] = Starts { earliest: starts[end]?.earliest else start, latest: start }
     }
@@ -116,20 +184,37 @@ fn starts_by_end(list: Str, catalog: Catalog) -> List<Starts?> {
 // The size of each item's key that the rest of a list begins with. Only a few sizes are possible,
 // and trying just those keeps a long name from slowing every list.
 fn item_sizes(rest: Str, catalog: Catalog) -> List<Size> {
+  claim every size in result { is_item_at(rest, 0, size + joint.size, catalog) }
+  claim every end in 0..=rest.size {
+    if is_item_at(rest, 0, end, catalog) { result.has(end - joint.size) }
+  }
+
   head = rest.cut('&').0
   var sizes = catalog.joined_key_sizes.get(head) else List<Size>()
   if head.size > 0 { sizes.push(head.size - 1) }
-  sizes.retain(
-    size => rest.slice(size, size + joint.size) == joint and catalog.items.has(rest[..size])
-  )
+  prove every end in 0..=rest.size {
+    if is_item_at(rest, 0, end, catalog) { sizes.has(end - joint.size) }
+  } by {
+    first_ampersand(rest, rest[..end - joint.size])
+  }
+
+  sizes.retain(size => {
+    rest.slice(0, size) is some(key) and rest[size..].starts_with(joint) and catalog.items.has(key)
+  })
+
   sizes
 }
 
 // The keys of one reading of the whole list. The two that this can give differ unless there's no
 // other.
-fn read_back(list: Str, starts: [Starts?], is_earliest: Bool) -> List<Str> {
-  var keys = List<Str>(), end = list.size
+fn read_back(list: Str, starts: [Starts?], is_earliest: Bool) -> List<Text> {
+  claim result == reading_to(list, starts, list.size, is_earliest)
+
+  var keys = List<Text>(), end = list.size
   while starts[end] is some(found) {
+    invariant reading_to(list, starts, end, is_earliest) + keys.reversed()
+      == reading_to(list, starts, list.size, is_earliest)
+
     start = if is_earliest { found.earliest } else { found.latest }
     keys.push(list[start..end - joint.size])
     end = start
@@ -140,7 +225,9 @@ fn read_back(list: Str, starts: [Starts?], is_earliest: Bool) -> List<Str> {
 }
 
 // Gives each key the row's own spelling. A name's key has the same spaces as its text.
-fn as_written(keys: [Str], written: Str) -> List<Name> {
+fn as_written(keys: [Text], written: Str) -> List<Name> {
+  claim keys_of(result) == keys
+
   words = written.split(' ').list()
   var items = List<Name>(), start = 0
   for key in keys {
