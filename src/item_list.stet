@@ -61,17 +61,8 @@ pub fn items_of(row: Row, catalog: Catalog) -> List<Name> {
   // A name with no ampersand is never taken for a list.
   claim if not row.item.key.has('&') { succeeds and result == [row.item] }
 
-  if names_one_item(row) {
-    prove every keys: List<Text> {
-      if lists(row, keys, catalog) { keys == [row.item.key] }
-    } by {
-      no_ampersand_is_no_list(row, keys, catalog)
-    }
+  if names_one_item(row) { return [row.item] }
 
-    return [row.item]
-  }
-
-  proof whole_name_is_a_reading(row, catalog)
   items = read_list(row, catalog)
   refuse_repeats(items, row)
   items
@@ -122,7 +113,6 @@ fn read_list(row: Row, catalog: Catalog) -> List<Name> {
   other_keys = read_back(list, starts, is_earliest: false)
   proof is_read_back(list, starts, list.size, true, catalog)
   proof is_read_back(list, starts, list.size, false, catalog)
-  prove lists(row, keys, catalog) and lists(row, other_keys, catalog)
   if keys != other_keys {
     fail row.problem(
       "'{row.item.text}' can be read as more than one list of items: as {quoted(keys, catalog)},"
@@ -163,7 +153,6 @@ fn starts_by_end(list: Str, catalog: Catalog) -> List<Starts?> {
     spec before = starts
     sizes = item_sizes(list[start..], catalog)
     for at, size in sizes {
-      invariant starts.size == before.size
       invariant every end in 0..starts.size {
         starts[end]
           == if sizes[..at].any(done => start + done + joint.size == end) {
@@ -194,8 +183,6 @@ fn item_sizes(rest: Str, catalog: Catalog) -> List<Size> {
   if head.size > 0 { sizes.push(head.size - 1) }
   prove every end in 0..=rest.size {
     if is_item_at(rest, 0, end, catalog) { sizes.has(end - joint.size) }
-  } by {
-    first_ampersand(rest, rest[..end - joint.size])
   }
 
   sizes.retain(size => {

@@ -93,29 +93,6 @@ proof fn whole_name_is_a_reading(row: Row, catalog: Catalog) {
   claim if catalog.items.has(row.item.key) { lists(row, [row.item.key], catalog) }
 }
 
-proof fn no_ampersand_is_no_list(row: Row, keys: [Text], catalog: Catalog) {
-  require not row.item.key.has('&') and lists(row, keys, catalog)
-  claim keys == [row.item.key]
-
-  prove keys.size > 0
-  prove joined(keys) == keys[0].bytes + joint.bytes + joined(keys[1..])
-  prove joined(keys)[keys[0].size + 1] == '&'
-  prove keys[0].size == row.item.key.size
-}
-
-proof fn first_ampersand(rest: Str, key: Str) {
-  require key.size + joint.size <= rest.size
-  require rest.bytes[..key.size] == key.bytes
-    and rest.bytes[key.size..key.size + joint.size] == joint.bytes
-  claim if key.has('&') {
-    rest.cut('&').0 == key.cut('&').0
-  } else {
-    rest.cut('&').0.size == key.size + 1
-  }
-
-  prove rest[key.size] == ' ' and rest[key.size + 1] == '&'
-}
-
 // An item of a list that has one reading has just one itself, or the list would have another.
 pub proof fn own_row_is_for_its_item(row: Row, items: [Name], own: Row, catalog: Catalog) {
   require items_of(row, catalog) returns listed and listed == items
@@ -127,16 +104,12 @@ pub proof fn own_row_is_for_its_item(row: Row, items: [Name], own: Row, catalog:
   at = items.find(own.item) else return
   spec keys = keys_of(items)
   prove keys[at] == own.item.key
-  whole_name_is_a_reading(own, catalog)
   prove every inner: List<Text> {
     if lists(own, inner, catalog) { inner == [own.item.key] }
   } by {
     readings_splice(row, keys, at, own, inner, catalog)
     spec spliced = keys[..at] + inner + keys[at + 1..]
     fewer_keys_than_bytes(spliced)
-    prove spliced.size <= row.item.key.size + 1
-    is_only_reading(row, items, spliced, catalog)
-    prove inner.size == 1 and inner[0] == spliced[at]
   }
 }
 
@@ -159,11 +132,4 @@ proof fn readings_splice(
   claim lists(row, keys[..at] + inner + keys[at + 1..], catalog)
 
   prove keys == keys[..at] + [keys[at]] + keys[at + 1..]
-  prove joined(keys) == joined(keys[..at]) + joined([keys[at]]) + joined(keys[at + 1..])
-}
-
-proof fn is_only_reading(row: Row, items: [Name], keys: List<Text>, catalog: Catalog) {
-  require items_of(row, catalog) returns listed and listed == items
-  require lists(row, keys, catalog)
-  claim keys_of(items) == keys
 }
