@@ -102,10 +102,10 @@ side.
   item, or the list's end.
 - An item's own name may have an `&`, and it may be listed with others, as in
   `add Cut & fill & Disposal`.
-- A row that can be read in two ways stops the bill, and the message gives both. An item's whole
-  name is just one reading. So if `Cut`, `Fill` and `Cut & fill` are all declared, whatever their
-  trades, units or sheets, `add Cut & fill` is refused until one is renamed. Declaring all three is
-  no mistake, and `add Fill & Cut` still has just one reading.
+- A row that can be read in more than one way stops the bill, and the message gives two readings. An
+  item's whole name is just one of them. So if `Cut`, `Fill` and `Cut & fill` are all declared,
+  whatever their trades, units or sheets, `add Cut & fill` is refused until one is renamed.
+  Declaring all three is no mistake, and `add Fill & Cut` still has just one reading.
 
 ## Names and sums
 
@@ -143,8 +143,8 @@ line. Each term is figures joined by `x`, which is worked first.
 
 - A minus needs a space on each side, so `(8 m-6 m)` is refused. There's no leading sign, and no `x`
   may be left out.
-- A drawing's `12' - 6"` is twelve and a half feet. So a minus stops the bill, in brackets or out, if
-  it has a whole number of `ft` (with no decimal point) directly before it, and a number of `in`
+- A drawing's `12' - 6"` is twelve and a half feet. So a minus stops the bill, in brackets or out,
+  if it has a whole number of `ft` (with no decimal point) directly before it, and a number of `in`
   below 12 directly after. Write `12 ft 6 in` for feet and inches, or `(12 ft 0 in - 6 in)` to
   subtract.
 - That check goes no further. `(20 ft - 36 in)`, `(12.0 ft - 6 in)`, `(12 ft - 2 x 3 in)`,

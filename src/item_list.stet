@@ -25,7 +25,7 @@ pub spec fn lists(row: Row, keys: [Text], catalog: Catalog) -> Bool {
   is_reading(keys, row.item.key.bytes + joint.bytes, catalog)
 }
 
-spec fn has_reading_as_others(row: Row, catalog: Catalog) -> Bool {
+spec fn reads_as_list(row: Row, catalog: Catalog) -> Bool {
   any keys: List<Text> { lists(row, keys, catalog) and keys != [row.item.key] }
 }
 
@@ -56,7 +56,7 @@ pub fn items_of(row: Row, catalog: Catalog) -> List<Name> {
   claim if succeeds and row.item.key.has('&') { lists(row, keys_of(result), catalog) }
 
   // An item's whole name is only refused if it's a list too.
-  claim if fails and catalog.items.has(row.item.key) { has_reading_as_others(row, catalog) }
+  claim if fails and catalog.items.has(row.item.key) { reads_as_list(row, catalog) }
 
   // A name with no ampersand is never taken for a list.
   claim if not row.item.key.has('&') { succeeds and result == [row.item] }
@@ -91,7 +91,7 @@ fn read_list(row: Row, catalog: Catalog) -> List<Name> {
     }
   }
 
-  claim if fails and catalog.items.has(row.item.key) { has_reading_as_others(row, catalog) }
+  claim if fails and catalog.items.has(row.item.key) { reads_as_list(row, catalog) }
   claim if fails Problem(problem) { problem.place == row.place }
 
   list = row.item.key + joint
@@ -178,6 +178,7 @@ fn item_sizes(rest: Str, catalog: Catalog) -> List<Size> {
     if is_item_at(rest, 0, end, catalog) { result.has(end - joint.size) }
   }
 
+  // A key with no ampersand of its own would end at the space before the next one.
   head = rest.cut('&').0
   var sizes = catalog.joined_key_sizes.get(head) else List<Size>()
   if head.size > 0 { sizes.push(head.size - 1) }
@@ -192,8 +193,8 @@ fn item_sizes(rest: Str, catalog: Catalog) -> List<Size> {
   sizes
 }
 
-// The keys of one reading of the whole list. The two that this can give differ unless there's no
-// other.
+// The keys of one reading, found from the end by always taking the earliest start, or always the
+// latest. Those two are the same only if the list has no other reading.
 fn read_back(list: Str, starts: [Starts?], is_earliest: Bool) -> List<Text> {
   claim result == reading_to(list, starts, list.size, is_earliest)
 

@@ -69,8 +69,9 @@ pub fn Mistake.message(self) -> Text {
     :brackets_too_deep => "brackets can be nested at most {max_bracket_depth} deep"
     :unspaced_minus =>
       "a minus needs a space on each side, and feet and inches are written '8 ft 6 in'"
-    :dashed_inches(feet, inches) => "'{feet} ft - {inches} in' can be read in two ways; write '{feet} ft {inches} in' for feet and"
-      + " inches, or '({feet} ft 0 in - {inches} in)' to subtract"
+    :dashed_inches(feet, inches) =>
+      "'{feet} ft - {inches} in' can be read in two ways; write '{feet} ft {inches} in' for feet"
+        + " and inches, or '({feet} ft 0 in - {inches} in)' to subtract"
     :sum_outside_brackets => "+ and - may only stand inside round brackets, as in '(4 m + 3 m)'"
     :bad_term(kind) => "{kind.noun} can't be a term of a sum; give each one its own row"
     :mixed_sum => "a sum can't mix lengths and counts; give each length its unit"
