@@ -44,8 +44,14 @@ Its bill is:
       Skirting      286.20  m
       Doors             18  nr
 
-Name several sheets to total them into one bill, or none to read standard input. `--workings` lists
-each row under its item, with its whole multiplier and whether its opening was deducted.
+Name several sheets to total them into one bill. An empty sheet is accepted, and adds nothing. A file
+that's named twice, even through a link, is refused before any sheet is read, since its rows would
+count twice. A copy is another sheet.
+
+The command reads standard input only if you name no sheet, and `-` doesn't name standard input.
+
+With `--workings`, the bill lists each row under its item, with its whole multiplier and whether its
+opening was deducted.
 
 A mistake in a sheet stops the bill with exit code 1, and a message such as
 
@@ -101,7 +107,8 @@ side.
   measure, or has no threshold for a deduction. Unknown words are quoted up to the next declared
   item, or the list's end.
 - An item's own name may have an `&`, and it may be listed with others, as in
-  `add Cut & fill & Disposal`.
+  `add Cut & fill & Disposal`. An `&` that touches a word, as in `T&G` or `Plaster &Emulsion`, is
+  always part of a name.
 - A row that can be read in more than one way stops the bill, and the message gives two readings. An
   item's whole name is just one of them. So if `Cut`, `Fill` and `Cut & fill` are all declared,
   whatever their trades, units or sheets, `add Cut & fill` is refused until one is renamed.
@@ -134,9 +141,9 @@ multiplier stays a multiplier.
   bracket.
 - They may be built on one another, in chains of up to 100 names. A name's multiplier may have up to
   18 digits.
-- An unknown name stops the bill at the line that uses it, a name that's given twice at its second
-  `let`, and one that depends on itself at a `let` in that circle. Any other mistake in a name's own
-  figures is reported at its `let`, even if nothing uses it.
+- An unknown name stops the bill at the line that uses it. A name that's given twice stops it at the
+  second `let`, even with the same figures, and one that depends on itself at a `let` in that
+  circle. Any other mistake in a name's figures is reported at its `let`, even if nothing uses it.
 
 **A sum** is terms joined by `+` and `-`, inside round brackets, which nest up to 100 deep on a
 line. Each term is figures joined by `x`, which is worked first.
@@ -155,8 +162,8 @@ line. Each term is figures joined by `x`, which is worked first.
 - Brackets with no `+` or `-` of their own change nothing: in `(20 x 200 mm) x 200 mm`, 20 is still
   a multiplier.
 - In a deduction, a sum of lengths is one side of one opening, so it may have a count only within a
-  term that's taken away. `(20 x 200 mm + 600 mm)` stops the bill there, even through a name. Write
-  each length out, or give each opening its own row.
+  term that's taken away, at any depth. `(20 x 200 mm + 600 mm)` stops the bill there, even through
+  a name. Write each length out, or give each opening its own row.
 - A threshold may have no count, even within a name or a sum, unless all that it holds is a lone
   zero.
 
