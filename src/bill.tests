@@ -22,7 +22,7 @@ fn billed(rows: Str) -> Text {
     totals = total(read_sheet("s", rows).entries, catalog).totals
     totals.map((key, sum) => "{key} {catalog.items[key].item.unit.format(sum)}").join(", ")
   } catch problem {
-    "{problem.place.text()}: {problem.message}"
+    problem.text()
   }
 }
 

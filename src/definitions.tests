@@ -1,10 +1,9 @@
-import ./helpers { read_sheet }
+import ./helpers { only_row, read_sheet }
 
 // The multiplier of a sheet's only row, or else what stopped the bill.
 fn counted(text: Str) -> Text {
-  takeoff = read_sheet("s", text) catch e { return "{e.place.text()}: {e.message}" }
-  [:row(row)] = takeoff.entries else panic("there's one row")
-  "{row.times}"
+  takeoff = read_sheet("s", text) catch problem { return problem.text() }
+  "{only_row(takeoff).times}"
 }
 
 test "names may be given and used in any order" {

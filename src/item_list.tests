@@ -1,14 +1,11 @@
-import ./helpers { read_sheet }
+import ./helpers { only_row, read_sheet }
 
 // Lists the items that a row is for, or says what stopped the bill.
 fn read_among(declared: [Str], written: Str) -> Text {
   declarations = declared.map(item => "item {item}: nr\n").join("")
   takeoff = read_sheet("s", "add {written}: 1\ntrade T\n{declarations}")
-  [:row(row)] = takeoff.entries else panic("there's one row")
-  items = items_of(row, Catalog.of(takeoff.trades)) catch problem {
-    return "{problem.place.text()}: {problem.message}"
-  }
-
+  catalog = Catalog.of(takeoff.trades)
+  items = items_of(only_row(takeoff), catalog) catch problem { return problem.text() }
   items.map(item => item.text).join(", ")
 }
 

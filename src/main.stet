@@ -144,7 +144,7 @@ fn main() -> u8 {
   options = cli.read<Options>("takeoff") catch e { return cli.report(e) }
   output = run(options) catch failure {
     return match failure {
-      Problem(problem) => report_error(1, "{problem.place.text()}: {problem.message}")
+      Problem(problem) => report_error(1, problem.text())
       RepeatedSheet(repeated) => report_error(2, "takeoff: {repeated.name} is given twice")
       io.Error(e) => report_error(2, "takeoff: {e}")
     }

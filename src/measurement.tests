@@ -1,6 +1,7 @@
+import ./helpers { quantity_of }
+
 fn measured(times: u64, number: Str, unit: Unit) -> Measurement {
-  size = Quantity.read(number, unit) else panic("the test's number is valid")
-  Measurement { times: Nat.from_u64(times), size }
+  Measurement { times: Nat.from_u64(times), size: quantity_of(number, unit) }
 }
 
 test "dimensions multiply, in any mix of units" {

@@ -1,26 +1,24 @@
-fn of(number: Str, unit: Unit) -> Quantity {
-  Quantity.read(number, unit) else panic("the test's number is valid")
-}
+import ./helpers { quantity_of }
 
 fn converted(number: Str, from: Unit, to: Unit) -> Text {
-  to.format(of(number, from).ticks.to_integer())
+  to.format(quantity_of(number, from).ticks.to_integer())
 }
 
 test "units have their legal sizes, exactly" {
-  expect of("1", :m) == of("1000", :mm)
-  expect of("1", :m) == of("100", :cm)
-  expect of("1", :inch) == of("25.4", :mm)
-  expect of("1", :ft) == of("12", :inch)
-  expect of("1", :yd) == of("3", :ft)
+  expect quantity_of("1", :m) == quantity_of("1000", :mm)
+  expect quantity_of("1", :m) == quantity_of("100", :cm)
+  expect quantity_of("1", :inch) == quantity_of("25.4", :mm)
+  expect quantity_of("1", :ft) == quantity_of("12", :inch)
+  expect quantity_of("1", :yd) == quantity_of("3", :ft)
 }
 
 test "each unit of area or volume is the square or cube of its length" {
   side = each(Unit.mm, :cm, :m, :inch, :ft, :yd)
   square = Unit.from_symbol("{side.symbol()}2") else panic("it has a square")
   cube = Unit.from_symbol("{side.symbol()}³") else panic("it has a cube")
-  expect of("1.5", side).times(of("3", side)) == of("4.5", square)
-  expect of("4.5", square).times(of("2", side)) == of("9", cube)
-  expect of("1", cube).times(of("1", side)) is none
+  expect quantity_of("1.5", side).times(quantity_of("3", side)) == quantity_of("4.5", square)
+  expect quantity_of("4.5", square).times(quantity_of("2", side)) == quantity_of("9", cube)
+  expect quantity_of("1", cube).times(quantity_of("1", side)) is none
 }
 
 test "a unit's symbol is in lower case" {
@@ -32,8 +30,8 @@ test "a unit's symbol is in lower case" {
 test "the last decimal place is kept, in every unit" {
   unit = each(Unit.all)
   if unit.kind is :count { return }
-  smallest = of("0.000000000000000001", unit)
-  expect smallest.times(of("1000000000000000000", :nr)) == of("1", unit)
+  smallest = quantity_of("0.000000000000000001", unit)
+  expect smallest.times(quantity_of("1000000000000000000", :nr)) == quantity_of("1", unit)
 }
 
 test "only plain decimal numbers are read" {
@@ -48,7 +46,7 @@ test "a number may have 5,000 digits, and no more" {
 }
 
 expect Quantity.read("1.5", :nr) is none
-expect of(".5", :m) == of("0.50", :m)
+expect quantity_of(".5", :m) == quantity_of("0.50", :m)
 
 test converted {
   "0", :m, :m                        => "0.00"
@@ -62,6 +60,6 @@ test converted {
 }
 
 test "a negative amount rounds like a positive one, and zero has no sign" {
-  expect Unit.m.format(of("0.005", :m).ticks.to_integer().neg()) == "-0.01"
-  expect Unit.m.format(of("0.004", :m).ticks.to_integer().neg()) == "0.00"
+  expect Unit.m.format(quantity_of("0.005", :m).ticks.to_integer().neg()) == "-0.01"
+  expect Unit.m.format(quantity_of("0.004", :m).ticks.to_integer().neg()) == "0.00"
 }

@@ -24,6 +24,8 @@ pub fn Place.text(self) -> Text { "{@sheet}:{@line}" }
 // What stops the bill.
 pub data Problem { place: Place, message: Text }
 
+pub fn Problem.text(self) -> Text { "{@place.text()}: {@message}" }
+
 pub data Item { place: Place, name: Name, unit: Unit }
 
 pub type Threshold { pub readonly place: Place, pub readonly size: Quantity }

@@ -1,7 +1,7 @@
-import ./helpers { read_sheet }
+import ./helpers { only_row, read_sheet }
 
 fn refusal(contents: [u8]) -> Text {
-  _ = read_sheet("s", contents) catch problem { return "{problem.place.text()}: {problem.message}" }
+  _ = read_sheet("s", contents) catch problem { return problem.text() }
   "accepted"
 }
 
@@ -20,7 +20,7 @@ test "a sheet has trades with their items, and rows" {
   item = sheet.trades[0].items[0]
   expect item.name.text == "Mix 1:2:4" and item.unit == :m3
 
-  [:row(row)] = sheet.entries else panic("there's one row")
+  row = only_row(sheet)
   expect row.place == Place { sheet: "s", line: 5 }
   expect row.item.key == item.name.key
   expect row.times == Nat.from_u64(2) and row.size == Quantity.read("1.5", :m3)
@@ -29,7 +29,7 @@ test "a sheet has trades with their items, and rows" {
 test "a name may have a slash, and ignores the case and the form of an accent" {
   sheet = read_sheet("s", "trade A\nitem Béton C25/30: m3\nadd BE\u{301}TON c25/30: 1 m3 // pads")
   item = sheet.trades[0].items[0]
-  [:row(row)] = sheet.entries else panic("there's one row")
+  row = only_row(sheet)
   expect item.name.text == "Béton C25/30" and row.item.key == item.name.key
 }
 
