@@ -1,40 +1,12 @@
 // These tests run the real main on a simulated machine.
 import server/scenarios { CommandResult, run_command, start_command, write_file }
-
-const garage = """
-  trade Concrete
-    item Slab: m3
-    item Footings: m3
-  trade Roofing
-    item Felt: m2
-  trade Joinery
-    item Doors: nr
-    item Skirting: ft
-
-  add Skirting: 2 x 6 m
-  add Doors: 2
-  add Slab: 6 m x 3 m x 150 mm
-  """
-
-const garage_bill = """
-  Concrete
-    Slab      2.700  m3
-
-  Joinery
-    Doors         2  nr
-    Skirting  39.37  ft
-
-  """
-
-fn with_tool(scene: fn()) {
-  scenarios.run(main, autostart: false, files: [("garage", garage)], scene)
-}
+import ./command_helpers { expect_bill, expect_refusal, garage, garage_bill, with_tool }
 
 test "the bill is grouped by trade, and leaves out what wasn't measured" with scenarios {
   with_tool(() => {
-    expect run_command("garage") == CommandResult { stdout: garage_bill }
-    expect run_command("", input: garage) == CommandResult { stdout: garage_bill }
-    expect run_command("", input: "") == CommandResult {}
+    expect_bill("garage", garage_bill)
+    expect_bill("", garage_bill, input: garage)
+    expect_bill("", "", input: "")
   })
 }
 
@@ -53,7 +25,7 @@ test "the workings show each row's multiplier, and what became of each opening" 
         end
         """,
     )
-    expect run_command("--workings s").stdout == """
+    bill = """
       Masonry
         Wall   114.00  m2
           s:5  120.00      add 12 x 10.00
@@ -61,15 +33,17 @@ test "the workings show each row's multiplier, and what became of each opening" 
           s:7    0.00      ignore 60 x 0.04, not over the threshold
 
       """
+    expect_bill("--workings s", bill)
   })
 }
 
 test "a row of the wrong kind stops the bill, and none of it is printed" with scenarios {
   with_tool(() => {
-    expect run_command("", input: "{garage}\nadd Slab: 6 m x 3 m") == CommandResult {
-      exit_code: 1,
-      stderr: "stdin:13: this row is an area, but 'Slab' is a volume in m3 (declared at stdin:2)\n",
-    }
+    expect_refusal(
+      "",
+      "stdin:13: this row is an area, but 'Slab' is a volume in m3 (declared at stdin:2)",
+      input: "{garage}\nadd Slab: 6 m x 3 m",
+    )
   })
 }
 
@@ -86,7 +60,7 @@ test "a threshold with a unit left out stops the bill at its line" with scenario
         deduct Skirting: 900 mm
         """,
     )
-    expect run_command("a.txt") == CommandResult { exit_code: 1, stderr: "a.txt:2: {message}\n" }
+    expect_refusal("a.txt", "a.txt:2: {message}")
 
     write_file(
       "a.txt",
@@ -97,7 +71,7 @@ test "a threshold with a unit left out stops the bill at its line" with scenario
         add Wall plaster: 4 m x 3 m
         """,
     )
-    expect run_command("a.txt") == CommandResult { exit_code: 1, stderr: "a.txt:3: {message}\n" }
+    expect_refusal("a.txt", "a.txt:3: {message}")
   })
 }
 
@@ -109,13 +83,13 @@ test "a count threshold above zero stops the bill, even with nothing to deduct" 
       "a.txt",
       "trade Joinery\nitem Doors: nr\nthreshold 1 nr\nadd Doors: 20\ndeduct Doors: 5\n",
     )
-    expect run_command("a.txt") == CommandResult { exit_code: 1, stderr: "a.txt:3: {message}\n" }
+    expect_refusal("a.txt", "a.txt:3: {message}")
 
     write_file(
       "a.txt",
       "trade Joinery\nitem Doors: nr\nadd Doors: 20\ntrade Painting\nthreshold 1\n",
     )
-    expect run_command("a.txt") == CommandResult { exit_code: 1, stderr: "a.txt:5: {message}\n" }
+    expect_refusal("a.txt", "a.txt:5: {message}")
   })
 }
 
@@ -138,8 +112,7 @@ test "a threshold's dimensions multiply, and rows and repeats keep their counts"
         end
         """,
     )
-    expect run_command("a.txt")
-      == CommandResult { stdout: "Joinery\n  Panelling  23.80  m2\n  Doors         30  nr\n" }
+    expect_bill("a.txt", "Joinery\n  Panelling  23.80  m2\n  Doors         30  nr\n")
   })
 }
 
@@ -151,8 +124,7 @@ test "a total below zero is printed, with a warning" with scenarios {
       stderr: "stdin:3: warning: more is deducted from 'Walls' than is added\n",
     }
 
-    expect run_command("", input: "{omission}add Walls: 2 m2")
-      == CommandResult { stdout: "Paint\n  Walls  0.00  m2\n" }
+    expect_bill("", "Paint\n  Walls  0.00  m2\n", input: "{omission}add Walls: 2 m2")
   })
 }
 
@@ -160,9 +132,9 @@ test "sheets share their declarations, in any order" with scenarios {
   with_tool(() => {
     write_file("porch", "add Doors: 1")
     write_file("twin", "add Doors: 1")
-    expected = CommandResult { stdout: garage_bill.replace("2  nr", "4  nr") }
-    expect run_command("garage porch twin") == expected
-    expect run_command("porch twin garage") == expected
+    bill = garage_bill.replace("2  nr", "4  nr")
+    expect_bill("garage porch twin", bill)
+    expect_bill("porch twin garage", bill)
   })
 }
 
@@ -172,16 +144,16 @@ test "sheets that each begin with a byte-order mark may be joined" with scenario
       + "\u{feff}add Skirting: 20 m\r\n"
       + "\u{feff}// doorways\r\n"
       + "\u{feff}\r\ndeduct Skirting: 900 mm\r\n"
-    expect run_command("", input: joined)
-      == CommandResult { stdout: "Joinery\n  Skirting  19.10  m\n" }
+    expect_bill("", "Joinery\n  Skirting  19.10  m\n", input: joined)
 
     with_mistake = "\u{feff}trade Joinery\nitem Skirting: m\n"
       + "\u{feff}// first floor\n"
       + "\u{feff}add Skirting: 20 m\nadd Skirting: 4 m x 3 m\n"
-    expect run_command("", input: with_mistake) == CommandResult {
-      exit_code: 1,
-      stderr: "stdin:5: this row is an area, but 'Skirting' is a length in m (declared at stdin:2)\n",
-    }
+    expect_refusal(
+      "",
+      "stdin:5: this row is an area, but 'Skirting' is a length in m (declared at stdin:2)",
+      input: with_mistake,
+    )
   })
 }
 
@@ -229,8 +201,8 @@ test "names stand in rows, repeats, thresholds and other names, on any sheet" wi
         Doors          6  nr
 
       """
-    expect run_command("rooms.txt sizes.txt") == CommandResult { stdout: bill }
-    expect run_command("sizes.txt rooms.txt") == CommandResult { stdout: bill }
+    expect_bill("rooms.txt sizes.txt", bill)
+    expect_bill("sizes.txt rooms.txt", bill)
   })
 }
 
@@ -258,7 +230,7 @@ test "the workings show a sum of counts as a multiplier, and of lengths as a siz
           a.txt:8  -11.14      deduct 2 x 5.57
 
       """
-    expect run_command("--workings a.txt") == CommandResult { stdout: bill }
+    expect_bill("--workings a.txt", bill)
   })
 }
 
@@ -276,12 +248,8 @@ test "a name is worked out once, however often it's used" with scenarios {
     for n in reverse 0..50 { fence.add("let L{n + 1}: ([L{n}] + [L{n}])\n") }
     fence.add("let L0: 1 mm\n")
     bill = "Fencing\n  Wire   1125899906842.62  m\n  Rail              14.58  ft\n"
-    expect run_command("", input: fence) == CommandResult { stdout: bill }
+    expect_bill("", bill, input: fence)
   })
-}
-
-fn expect_refusal(arguments: Str, message: Str) {
-  expect run_command(arguments) == CommandResult { exit_code: 1, stderr: "{message}\n" }
 }
 
 test "a count that a name brings into a sum stops the bill at the deduction" with scenarios {
@@ -318,8 +286,7 @@ test "a girth's 2 makes two openings, and a band with each side written out is o
       deduct Plaster: [Girth] x 50 mm
       deduct Skim: (4.2 m + 3.1 m + 4.2 m + 3.1 m) x 50 mm
       """
-    expect run_command("", input: input)
-      == CommandResult { stdout: "Plastering\n  Plaster   39.42  m2\n  Skim      38.69  m2\n" }
+    expect_bill("", "Plastering\n  Plaster   39.42  m2\n  Skim      38.69  m2\n", input: input)
   })
 }
 
@@ -435,8 +402,7 @@ test "any other length may be taken from feet" with scenarios {
       add Skirting: (12.5 ft - 6 in)
       add Skirting: (12 ft - 2 ft 6 in)
       """
-    expect run_command("", input: input)
-      == CommandResult { stdout: "Joinery\n  Skirting  93.50  ft\n" }
+    expect_bill("", "Joinery\n  Skirting  93.50  ft\n", input: input)
   })
 }
 
@@ -478,7 +444,7 @@ test "one row serves several trades, each with its own threshold" with scenarios
         Emulsion   225.18  m2
 
       """
-    expect run_command("house.txt") == CommandResult { stdout: bill }
+    expect_bill("house.txt", bill)
   })
 }
 
@@ -512,7 +478,7 @@ test "the workings show a row under each of its items, in that item's unit" with
           a.txt:9   -5.00      deduct 1 x 5.00
 
       """
-    expect run_command("--workings a.txt") == CommandResult { stdout: bill }
+    expect_bill("--workings a.txt", bill)
   })
 }
 
@@ -555,7 +521,7 @@ test "a row's items may be declared later, and spelled in any case" with scenari
         Door stops         11  nr
 
       """
-    expect run_command("rows.txt items.txt") == CommandResult { stdout: bill }
+    expect_bill("rows.txt items.txt", bill)
   })
 }
 
@@ -584,10 +550,7 @@ test "a fault in one of a row's items stops the bill at that row" with scenarios
     add Plaster & Emulsion: 4 m x 2.7 m
     {row}
     """
-  with_tool(() => {
-    expect run_command("", input: input)
-      == CommandResult { exit_code: 1, stderr: "stdin:8: {message}\n" }
-  })
+  with_tool(() => { expect_refusal("", "stdin:8: {message}", input: input) })
 }
 
 test "an ampersand may still be part of any name" with scenarios {
@@ -603,7 +566,7 @@ test "an ampersand may still be part of any name" with scenarios {
       add Disposal & Cut & fill: 1 m3
       """
     bill = "Roads & paving\n  Cut & fill    5.000  m3\n  Disposal      1.000  m3\n"
-    expect run_command("", input: input) == CommandResult { stdout: bill }
+    expect_bill("", bill, input: input)
   })
 }
 
@@ -611,9 +574,8 @@ test "another sheet's item can't take a list's quantities" with scenarios {
   with_tool(() => {
     write_file("site.txt", "trade Earthworks\nitem Cut: m3\nitem Fill: m3\nadd Cut & Fill: 10 m3\n")
     write_file("road.txt", "trade Roads\nitem Cut & fill: m3\nadd Cut & fill: 1 m3\n")
-    expect run_command("site.txt")
-      == CommandResult { stdout: "Earthworks\n  Cut       10.000  m3\n  Fill      10.000  m3\n" }
-    expect run_command("road.txt") == CommandResult { stdout: "Roads\n  Cut & fill  1.000  m3\n" }
+    expect_bill("site.txt", "Earthworks\n  Cut       10.000  m3\n  Fill      10.000  m3\n")
+    expect_bill("road.txt", "Roads\n  Cut & fill  1.000  m3\n")
     expect_refusal(
       "site.txt road.txt",
       "site.txt:4: 'Cut & Fill' can be read as more than one list of items: as 'Cut & fill' alone, or"
@@ -643,7 +605,7 @@ test "items whose names overlap may be declared, and billed by rows with one rea
         Load & cart away   6.000  m3
 
       """
-    expect run_command("", input: input) == CommandResult { stdout: bill }
+    expect_bill("", bill, input: input)
   })
 }
 
@@ -669,17 +631,14 @@ test "a group or a trade ends with its sheet" with scenarios {
     write_file("open", "repeat Floors: 2")
     write_file("close", "end")
     write_file("item", "item Stairs: nr")
-    expect run_command("open garage close")
-      == CommandResult { exit_code: 1, stderr: "open:1: this repeat has no end\n" }
-    expect run_command("garage item")
-      == CommandResult { exit_code: 1, stderr: "item:1: an item needs a trade above it\n" }
+    expect_refusal("open garage close", "open:1: this repeat has no end")
+    expect_refusal("garage item", "item:1: an item needs a trade above it")
   })
 }
 
 test "no sheet is counted twice" with scenarios {
   with_tool(() => {
-    expect run_command("garage ./garage")
-      == CommandResult { exit_code: 2, stderr: "takeoff: ./garage is given twice\n" }
+    expect_refusal("garage ./garage", "takeoff: ./garage is given twice", exit_code: 2)
   })
 }
 
@@ -690,14 +649,14 @@ test "a sheet that's named twice is refused wherever it stands among others" wit
   with_tool(() => {
     write_file("porch", "add Doors: 1")
     write_file("twin", "add Doors: 1")
-    printed = run_command(names.join(" "))
+    arguments = names.join(" ")
     for at, name in names {
       if not names[..at].has(name) { continue }
-      expect printed == CommandResult { exit_code: 2, stderr: "takeoff: {name} is given twice\n" }
+      expect_refusal(arguments, "takeoff: {name} is given twice", exit_code: 2)
       return
     }
 
-    expect printed == CommandResult { stdout: garage_bill.replace("2  nr", "4  nr") }
+    expect_bill(arguments, garage_bill.replace("2  nr", "4  nr"))
   })
 }
 
@@ -712,8 +671,7 @@ test "a sheet can't send control codes to the terminal" with scenarios {
 
 test "a missing sheet or a wrong option exits with 2" with scenarios {
   with_tool(() => {
-    expect run_command("x")
-      == CommandResult { exit_code: 2, stderr: "takeoff: \"x\": no such file or folder\n" }
+    expect_refusal("x", "takeoff: \"x\": no such file or folder", exit_code: 2)
     expect run_command("--price").exit_code == 2
     expect run_command("--help").stdout.contains("usage")
   })
@@ -732,7 +690,7 @@ const hotel: [u8] = embed "../examples/hotel.txt"
 test "the README's example" with scenarios {
   with_tool(() => {
     write_file("hotel", hotel)
-    expect run_command("hotel").stdout == """
+    bill = """
       Concrete
         Floor slab    56.700  m3
 
@@ -744,5 +702,6 @@ test "the README's example" with scenarios {
         Doors             18  nr
 
       """
+    expect_bill("hotel", bill)
   })
 }
