@@ -64,3 +64,66 @@ test "a sheet that's named twice is refused wherever it stands among others" wit
     expect_bill(arguments, garage_bill.replace("2  nr", "4  nr"))
   })
 }
+
+test "an item keeps its first spelling and place, and is listed if it has any row" with scenarios {
+  with_tool(() => {
+    write_file(
+      "a.txt",
+      """
+        trade Roofing
+        item Felt: m2
+        trade Joinery
+        item T&G boards: m²
+        item Stairs: nr
+        item Doors: nr
+        """,
+    )
+    write_file(
+      "b.txt",
+      """
+        trade JOINERY
+        item DOORS: nr
+        item t&g BOARDS: m2
+        repeat Annexes: 0
+        add doors: 4
+        end
+        add t&g boards: 2 × 3 m * 150 cm
+        """,
+    )
+    expect_bill("a.txt b.txt", "Joinery\n  T&G boards  9.00  m2\n  Doors          0  nr\n")
+  })
+}
+
+test "just the named sheets are totalled, even an empty one, and rounded once" with scenarios {
+  with_tool(() => {
+    write_file("rules.txt", "trade Concrete\nitem Floor slab: m3\n")
+    write_file("east.txt", "add Floor slab: 1.0004 m3\n")
+    write_file("empty.txt", "")
+    write_file("west.txt", "add Floor slab: 1.0004 m3\n")
+    expect_bill(
+      "rules.txt east.txt empty.txt west.txt",
+      "Concrete\n  Floor slab  2.001  m3\n",
+      input: "add Floor slab: 5 m3\n",
+    )
+  })
+}
+
+test "a sheet that's named twice is refused before any mistake is found" with scenarios {
+  with_tool(() => {
+    write_file("rules.txt", "trade Concrete\nitem Floor slab: m3\n")
+    write_file("east.txt", "add Floor slab: 1 m2\n")
+    message = "takeoff: ./rules.txt is given twice"
+    expect_refusal("rules.txt east.txt ./rules.txt", message, exit_code: 2)
+  })
+}
+
+test "the next sheet can't end a group that has rows" with scenarios {
+  with_tool(() => {
+    write_file(
+      "a.txt",
+      "trade Concrete\nitem Floor slab: m3\nrepeat Floors: 3\nadd Floor slab: 1 m3\n",
+    )
+    write_file("b.txt", "end\n")
+    expect_refusal("a.txt b.txt", "a.txt:3: this repeat has no end")
+  })
+}

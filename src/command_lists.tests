@@ -221,3 +221,15 @@ test "a slip in a name with an ampersand is quoted whole" with scenarios {
     expect_refusal("a.txt", "a.txt:5: no item line declares 'Mist & two coat'")
   })
 }
+
+test "an undeclared item is reported before a wrong kind or a missing threshold" with scenarios {
+  with_tool(() => {
+    input = """
+      trade Decorating
+      item Coving: m
+      item Emulsion: m2
+      deduct Coving & Emulsion & Varnish: 2 m2
+      """
+    expect_refusal("", "stdin:4: no item line declares 'Varnish'", input: input)
+  })
+}

@@ -1,4 +1,4 @@
-// Tests the whole command on what a threshold may be.
+// Tests the whole command on what a threshold may be, and what it judges.
 import server/scenarios { write_file }
 import ./command_helpers { expect_bill, expect_refusal, with_tool }
 
@@ -87,5 +87,40 @@ test "a count that a name brings into a threshold stops the bill there" with sce
       "a.txt",
       "a.txt:3: a threshold takes no multiplier; give each figure a unit of length, area or volume",
     )
+  })
+}
+
+test "another sheet may repeat a threshold in other units, but not change it" with scenarios {
+  with_tool(() => {
+    write_file("a.txt", "trade Plastering\nthreshold 0.5 m2\n")
+    write_file("b.txt", "trade plastering\nthreshold 5000 cm2\nthreshold 1 m2\n")
+    message = "this trade has another threshold for an area at a.txt:2"
+    expect_refusal("a.txt b.txt", "b.txt:3: {message}")
+  })
+}
+
+test "a trade that has a threshold for areas too judges each void by its volume" with scenarios {
+  with_tool(() => {
+    write_file(
+      "a.txt",
+      """
+        trade Masonry
+        threshold 0.5 m2
+        threshold 0.2 m3
+        item Stonework: m3
+        add Stonework: 30 m2 x 400 mm
+        deduct Stonework: 3 x 1 m x 2 m x 100 mm
+        deduct Stonework: 2 x 700 mm x 700 mm x 500 mm
+        """,
+    )
+    bill = """
+      Masonry
+        Stonework  11.510  m3
+          a.txt:5  12.000      add 1 x 12.000
+          a.txt:6   0.000      ignore 3 x 0.200, not over the threshold
+          a.txt:7  -0.490      deduct 2 x 0.245
+
+      """
+    expect_bill("-w a.txt", bill)
   })
 }

@@ -59,6 +59,22 @@ test "a total below zero is printed, with a warning" with scenarios {
   })
 }
 
+test "a half below zero is rounded away from it" with scenarios {
+  with_tool(() => {
+    input = """
+      trade Joinery
+      threshold 0 m
+      item Skirting: m
+      add Skirting: 2 m
+      deduct Skirting: 3005 mm
+      """
+    expect run_command("", input: input) == CommandResult {
+      stdout: "Joinery\n  Skirting  -1.01  m\n",
+      stderr: "stdin:3: warning: more is deducted from 'Skirting' than is added\n",
+    }
+  })
+}
+
 test "a sheet can't send control codes to the terminal" with scenarios {
   with_tool(() => {
     printed = run_command("", input: "trade \u{1b}[2J\nitem \u{1b}[1m: nr\nadd \u{1b}[1m: 1")
