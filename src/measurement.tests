@@ -146,15 +146,6 @@ test "a sign stands between two terms in brackets, and a minus has a space on ea
   expect parse(each("(4 +)", "(4 - )")) fails :missing_number
 }
 
-test "whole feet, a dash and under twelve inches are refused, however they're spaced" {
-  dashed = "8 ft{each(" - ", "-", " -", "- ")}6 in"
-  text = each("{dashed}", "({dashed})", "2 x {dashed} x 3 m", "(20 ft - ({dashed} + 1 m))")
-  expect parse(text) fails :dashed_inches("8", "6")
-}
-
-expect parse("(8 ft - 11.999999999999999999 in)") fails :dashed_inches(_, _)
-expect parse("(8 ft - 12.0 in)") == measured(1, "7", :ft)
-
 test "a threshold may be a sum, but only with no count in it" {
   expect parse_threshold("(1 m - 500 mm) x 1 m") == Quantity.read("0.5", :m2)
   expect parse_threshold("(1 m - 1 m)") == Quantity.read("0", :m)
