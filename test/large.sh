@@ -2,6 +2,7 @@
 # Runs the built program, $PROGRAM, on a long sheet, a wide one, a deep one and many alike, and on
 # the longest chains, sums and lists of items.
 set -eu
+. "$(dirname "$0")/helpers.sh"
 
 # Compares the bill's last line, with its padding removed.
 expect_total() {
@@ -86,16 +87,11 @@ awk 'BEGIN {
 expect_total names 'Plaster 5000050.00 m2'
 
 # What's far beyond the limits is a mistake like any other, and doesn't use up the stack.
-expect_mistake() {
-  code=0
-  "$PROGRAM" "$1" > bill 2> err || code=$?
-  [ "$code" = 1 ] && grep -qF "$2" err || { echo "$1: exit code $code: $(cat err)"; exit 1; }
-}
-
 awk 'BEGIN { for (n = 1; n < 100000; n++) print "let N" n ": [N" (n + 1) "]" }' > links
 { cat links; echo 'let N100000: 1'; } > too_long
-expect_mistake too_long 'too_long:99900: names can be built on names in chains of at most 100'
+expect_run 1 'too_long:99900: names can be built on names in chains of at most 100' \
+  "$PROGRAM" too_long
 { cat links; echo 'let N100000: [N1]'; } > circle
-expect_mistake circle "circle:100000: 'N100000' depends on itself"
+expect_run 1 "circle:100000: 'N100000' depends on itself" "$PROGRAM" circle
 awk 'BEGIN { printf "let A: "; for (n = 0; n < 1000000; n++) printf "(" }' > too_deep
-expect_mistake too_deep 'too_deep:1: brackets can be nested at most 100 deep'
+expect_run 1 'too_deep:1: brackets can be nested at most 100 deep' "$PROGRAM" too_deep
