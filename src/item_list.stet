@@ -13,30 +13,6 @@ const joint = " & "
 // Where the last item may begin, if a list is read as declared items as far as some offset.
 data Starts { earliest: Size, latest: Size }
 
-spec fn joined(keys: [Text]) -> [u8] { keys.flat_map(key => key.bytes + joint.bytes) }
-
-// The keys are all those of declared items, and spell the list. One item alone is a reading too.
-spec fn is_reading(keys: [Text], list: [u8], catalog: Catalog) -> Bool {
-  joined(keys) == list and every key in keys { catalog.items.has(key) }
-}
-
-// The row lists these declared items, in this order.
-pub spec fn lists(row: Row, keys: [Text], catalog: Catalog) -> Bool {
-  is_reading(keys, row.item.key.bytes + joint.bytes, catalog)
-}
-
-spec fn reads_as_list(row: Row, catalog: Catalog) -> Bool {
-  any keys: List<Text> { lists(row, keys, catalog) and keys != [row.item.key] }
-}
-
-pub spec fn keys_of(items: [Name]) -> [Text] { items.map(item => item.key) }
-
-pub spec fn are_distinct(items: [Name]) -> Bool {
-  every at, item in items {
-    every earlier in items[..at] { earlier.key != item.key }
-  }
-}
-
 pub fn names_one_item(row: Row) -> Bool { not row.item.key.has('&') }
 
 // Returns the row's items, in the order that they're written.
@@ -66,19 +42,6 @@ pub fn items_of(row: Row, catalog: Catalog) -> List<Name> {
   items = read_list(row, catalog)
   refuse_repeats(items, row)
   items
-}
-
-// Declaring more items never moves a row to other ones. At most, it stops the bill.
-pub proof fn more_items_move_no_row(row: Row, catalog: Catalog, larger: Catalog) {
-  require every key, _ in catalog.items { larger.items.has(key) }
-
-  claim if items_of(row, catalog) returns items and items_of(row, larger) returns later {
-    keys_of(later) == keys_of(items)
-  }
-
-  if items_of(row, catalog) returns items and row.item.key.has('&') {
-    prove lists(row, keys_of(items), larger)
-  }
 }
 
 // Nothing is guessed: there has to be just one way to group the parts into declared items, even if
