@@ -2,6 +2,7 @@
 // that each can stand alone, but they may not contradict one another.
 part catalog_rules
 
+import ./key_sizes { KeySizes }
 import ./quantity { Kind }
 import ./sheet { Item, Place, Problem, Threshold, Trade }
 
@@ -13,18 +14,13 @@ pub type Catalog {
   pub readonly trade_names: Map<Text, Text> = Map(),
   pub readonly items: Map<Text, Listing> = Map(),
   pub readonly thresholds: Map<(Text, Kind), Threshold> = Map(),
-  // The sizes of the items' keys that have an ampersand, by what stands before the first one.
-  pub readonly joined_key_sizes: Map<Text, List<Size>> = Map(),
+  pub readonly key_sizes: KeySizes = KeySizes(),
 }
   // A trade has one threshold for each kind of measure, which is of that kind.
   claim every key, threshold in @thresholds { threshold.size.kind == key.1 }
 
   // A search by size can't miss an item.
-  claim every key, _ in @items {
-    if key.has('&') {
-      @joined_key_sizes.get(key.cut('&').0) is some(sizes) and sizes.has(key.size)
-    }
-  }
+  claim every key, _ in @items { @key_sizes.covers(key) }
 
 pub fn Catalog.of(trades: [Trade]) -> Catalog {
   // A contradiction always stops the bill, and nothing else does. The error is at one of its lines.
@@ -63,10 +59,7 @@ pub fn Catalog.of(trades: [Trade]) -> Catalog {
 }
 
 fn Catalog.add_item(edit self, trade: Str, item: Item) {
-  if item.name.key.cut('&') is (head, some(_)) {
-    @joined_key_sizes.get_or_insert(head, []).push_unique(item.name.key.size)
-  }
-
+  @key_sizes.add(item.name.key)
   first = @items.get_or_insert(item.name.key, Listing { trade, item })
   if first.trade != trade or first.item.unit != item.unit {
     fail Problem {

@@ -133,18 +133,14 @@ fn starts_by_end(list: Str, catalog: Catalog) -> List<Starts?> {
   starts
 }
 
-// The size of each item's key that the rest of a list begins with. Only a few sizes are possible,
-// and trying just those keeps a long name from slowing every list.
+// The size of each item's key that the rest of a list begins with.
 fn item_sizes(rest: Str, catalog: Catalog) -> List<Size> {
   claim every size in result { is_item_at(rest, 0, size + joint.size, catalog) }
   claim every end in 0..=rest.size {
     if is_item_at(rest, 0, end, catalog) { result.has(end - joint.size) }
   }
 
-  // A key with no ampersand of its own would end at the space before the next one.
-  head = rest.cut('&').0
-  var sizes = catalog.joined_key_sizes.get(head) else List<Size>()
-  if head.size > 0 { sizes.push(head.size - 1) }
+  var sizes = catalog.key_sizes.to_try(rest)
   prove every end in 0..=rest.size {
     if is_item_at(rest, 0, end, catalog) { sizes.has(end - joint.size) }
   }
