@@ -3,18 +3,17 @@ part bill_rules
 
 import big { Integer, Nat }
 import ./catalog { Catalog, Listing }
-import ./item_list { items_of, names_one_item }
-import ./name { Name }
-import ./sheet { Entry, Item, Place, Problem, Repeated, Row, Threshold, Trade, rows_of }
+import ./item_list { items_of }
+import ./sheet { Entry, Item, Place, Problem, Row, Threshold, Trade, rows_of }
 
 // Each measured item's exact total, in ticks, by the key of its name.
 pub type Totals = Map<Text, Integer>
 
 pub type Effect = added | deducted | too_small
 
-// `row` is for a single item. `times` is the product of all its multipliers, and `amount` is what
-// it gives to that item.
-pub data Working { row: Row, times: Nat, effect: Effect, amount: Integer }
+// What a row gives to one of its items, whose key is `item`. `times` is the product of all the
+// row's multipliers.
+pub data Working { row: read Row, item: Text, times: Nat, effect: Effect, amount: Integer }
 
 pub data Bill { totals: Totals, workings: List<Working> }
 
@@ -34,7 +33,7 @@ pub fn total(entries: [Entry], catalog: Catalog) -> Bill {
 
   // The workings explain the totals: each item of each row has one, in order, and they add up.
   claim if succeeds {
-    are_workings_for(result.workings, written_out(entries, 1, catalog), catalog)
+    are_workings_for(result.workings, shares_of(entries, 1, catalog), catalog)
   }
 
   claim if succeeds { adds_up(result.totals, result.workings) }
@@ -55,6 +54,8 @@ pub fn total(entries: [Entry], catalog: Catalog) -> Bill {
 
 // `repeats` is the product of the multipliers of all the groups around these entries.
 fn work_out(entries: [Entry], repeats: Nat, catalog: Catalog, edit workings: List<Working>) {
+  from entries
+
   claim succeeds == every entry in entries { has_only_billable_rows(entry, catalog) }
   claim if fails Problem(problem) {
     any entry in entries { has_bad_row_at(entry, problem.place, catalog) }
@@ -72,7 +73,7 @@ fn work_out(entries: [Entry], repeats: Nat, catalog: Catalog, edit workings: Lis
     (old workings).is_prefix_of(workings)
       and are_workings_for(
         workings[old workings.size..],
-        written_out(entries, repeats.value(), catalog),
+        shares_of(entries, repeats.value(), catalog),
         catalog,
       )
   }
@@ -81,7 +82,7 @@ fn work_out(entries: [Entry], repeats: Nat, catalog: Catalog, edit workings: Lis
     // The workings only grow, by one for each item of each row of the entries that are done.
     invariant are_workings_for(
       workings[old workings.size..],
-      written_out(entries[..at], repeats.value(), catalog),
+      shares_of(entries[..at], repeats.value(), catalog),
       catalog,
     )
     invariant every item: Text {
@@ -91,13 +92,15 @@ fn work_out(entries: [Entry], repeats: Nat, catalog: Catalog, edit workings: Lis
     }
 
     match entry {
-      :row(row) => work_out_items(row, repeats, catalog, edit workings)
+      :row(row) => work_out_row(row, repeats, catalog, edit workings)
       :group(group) => work_out(group.entries, repeats.mul(group.times), catalog, edit workings)
     }
   }
 }
 
-fn work_out_items(row: Row, repeats: Nat, catalog: Catalog, edit workings: List<Working>) {
+fn work_out_row(row: Row, repeats: Nat, catalog: Catalog, edit workings: List<Working>) {
+  from row
+
   claim succeeds == is_billable_to_all(row, catalog)
   claim if fails Problem(problem) { problem.place == row.place }
   claim if succeeds {
@@ -111,58 +114,48 @@ fn work_out_items(row: Row, repeats: Nat, catalog: Catalog, edit workings: List<
     (old workings).is_prefix_of(workings)
       and are_workings_for(
         workings[old workings.size..],
-        own_rows(row, catalog).map(own => Repeated { row: own, repeats: repeats.value() }),
+        listed_items(row, catalog).map(item => Share { row, item, repeats: repeats.value() }),
         catalog,
       )
   }
 
-  // Most rows have one item, and are quicker without a list.
-  if names_one_item(row) {
-    workings.push(work_out_row(row, repeats, catalog))
-    return
-  }
-
-  spec rows = own_rows(row, catalog)
+  spec items = listed_items(row, catalog)
   for at, item in take items_of(row, catalog) {
     invariant (old workings).is_prefix_of(workings)
     invariant are_workings_for(
       workings[old workings.size..],
-      rows[..at].map(own => Repeated { row: own, repeats: repeats.value() }),
+      items[..at].map(done => Share { row, item: done, repeats: repeats.value() }),
       catalog,
     )
     invariant every key: Text {
       worked_for(key, workings)
         == worked_for(key, old workings)
-          + repeats.value() * rows[..at].sum(own => own_amount_for(key, own, catalog))
+          + repeats.value() * items[..at].sum(done => share_for(key, row, done, catalog))
     }
 
-    workings.push(work_out_row(row.for_item(item), repeats, catalog))
+    workings.push(work_out_item(row, item, repeats, catalog))
   }
 }
 
-// `row` is for a single item.
-fn work_out_row(take row: Row, repeats: Nat, catalog: Catalog) -> Working {
-  claim succeeds == is_billable(row, catalog)
+fn work_out_item(row: Row, take item: Text, repeats: Nat, catalog: Catalog) -> Working {
+  from row
+  proved require catalog.items.has(item)
+  claim succeeds == is_billable(row, item, catalog)
   claim if fails Problem(problem) { problem.place == row.place }
   claim if succeeds {
-    result.row == row
-      and result.amount.value()
-        == repeats.value() * (row.times.value() * amount_of_one(row, catalog))
-  }
-
-  claim if succeeds {
-    result.is_for(Repeated { row, repeats: repeats.value() }, catalog)
+    result.is_for(Share { row, item, repeats: repeats.value() }, catalog)
   }
 
   // An opening never adds to the bill, and small ones take nothing off, however many there are.
   claim if succeeds and row.action is :deduct {
     result.amount.value() <= 0
-      and if threshold_for(row, catalog) is some(limit) and row.size.ticks.value() <= limit {
+      and if threshold_for(item, catalog) is some(limit) and row.size.ticks.value() <= limit {
         result.amount.value() == 0
       }
   }
 
-  listing = listing_for(row, catalog)
+  listing = catalog.items[item]
+  refuse_other_kind(row, listing.item)
   effect: Effect = match row.action {
     :add => :added
     :deduct => if is_over_threshold(row, listing, catalog) { :deducted } else { :too_small }
@@ -176,15 +169,10 @@ fn work_out_row(take row: Row, repeats: Nat, catalog: Catalog) -> Working {
     :too_small => Integer.from_int(0)
   }
 
-  Working { row, times, effect, amount }
+  Working { row, item, times, effect, amount }
 }
 
-// Finds a row's item, and refuses a row of another kind of measure.
-fn listing_for(row: Row, catalog: Catalog) -> read Listing {
-  listing = catalog.items.get(row.item.key)
-    else fail Problem { place: row.place, message: "no item line declares '{row.item.text}'" }
-
-  item = listing.item
+fn refuse_other_kind(row: Row, item: Item) {
   if item.unit.kind != row.size.kind {
     fail Problem {
       place: row.place,
@@ -192,8 +180,6 @@ fn listing_for(row: Row, catalog: Catalog) -> read Listing {
         + " in {item.unit.symbol()} (declared at {item.place.text()})",
     }
   }
-
-  listing
 }
 
 // Judges a single opening, so no multiplier plays a part, not even the row's own.
@@ -216,7 +202,7 @@ fn add_up(workings: [Working]) -> Totals {
   for at, working in workings {
     invariant adds_up(totals, workings[..at])
 
-    edit sum = totals.get_or_insert(working.row.item.key, Integer.from_int(0))
+    edit sum = totals.get_or_insert(working.item, Integer.from_int(0))
     sum = sum.add(working.amount)
   }
 

@@ -3,8 +3,7 @@
 part item_list_rules
 
 import ./catalog { Catalog }
-import ./name { Name }
-import ./sheet { Problem, Row }
+import ./sheet { ItemList, Problem, Row }
 
 // An ampersand that's within a word, as in "T&G", joins nothing. A list is searched with one more
 // joint at its end, so that every item has one after it.
@@ -13,10 +12,8 @@ const joint = " & "
 // Where the last item may begin, if a list is read as declared items as far as some offset.
 data Starts { earliest: Size, latest: Size }
 
-pub fn names_one_item(row: Row) -> Bool { not row.item.key.has('&') }
-
-// Returns the row's items, in the order that they're written.
-pub fn items_of(row: Row, catalog: Catalog) -> List<Name> {
+// Returns the keys of the row's items, in the order that they're written.
+pub fn items_of(row: Row, catalog: Catalog) -> List<Text> {
   // No row is for nothing, and none gives to an item twice.
   claim if succeeds { result.size > 0 and are_distinct(result) }
   claim if fails Problem(problem) { problem.place == row.place }
@@ -24,40 +21,46 @@ pub fn items_of(row: Row, catalog: Catalog) -> List<Name> {
   // A row that lists declared items goes to just those, or else stops the bill.
   claim if succeeds {
     every keys: List<Text> {
-      if lists(row, keys, catalog) { keys_of(result) == keys }
+      if lists(row, keys, catalog) { result == keys }
     }
   }
 
   // It's only ever taken for declared items that spell it.
-  claim if succeeds and row.item.key.has('&') { lists(row, keys_of(result), catalog) }
+  claim if succeeds { lists(row, result, catalog) }
 
   // An item's whole name is only refused if it's a list too.
-  claim if fails and catalog.items.has(row.item.key) { reads_as_list(row, catalog) }
+  claim if fails and catalog.items.has(row.item_list.key) { reads_as_list(row, catalog) }
 
   // A name with no ampersand is never taken for a list.
-  claim if not row.item.key.has('&') { succeeds and result == [row.item] }
+  claim if not row.item_list.key.has('&') {
+    succeeds == catalog.items.has(row.item_list.key)
+      and if succeeds { result == [row.item_list.key] }
+  }
 
-  if names_one_item(row) { return [row.item] }
+  if not row.item_list.key.has('&') {
+    if not catalog.items.has(row.item_list.key) { fail undeclared(row, row.item_list.text) }
+    return [row.item_list.key]
+  }
 
   items = read_list(row, catalog)
-  refuse_repeats(items, row)
+  refuse_duplicates(items, row)
   items
 }
 
 // Nothing is guessed: there has to be just one way to group the parts into declared items, even if
 // they spell an item's whole name.
-fn read_list(row: Row, catalog: Catalog) -> List<Name> {
-  claim if succeeds { result.size > 0 and lists(row, keys_of(result), catalog) }
+fn read_list(row: Row, catalog: Catalog) -> List<Text> {
+  claim if succeeds { result.size > 0 and lists(row, result, catalog) }
   claim if succeeds {
     every keys: List<Text> {
-      if lists(row, keys, catalog) { keys_of(result) == keys }
+      if lists(row, keys, catalog) { result == keys }
     }
   }
 
-  claim if fails and catalog.items.has(row.item.key) { reads_as_list(row, catalog) }
+  claim if fails and catalog.items.has(row.item_list.key) { reads_as_list(row, catalog) }
   claim if fails Problem(problem) { problem.place == row.place }
 
-  list = row.item.key + joint
+  list = row.item_list.key + joint
   starts = starts_by_end(list, catalog)
   proof whole_name_is_a_reading(row, catalog)
   prove every keys: List<Text> {
@@ -69,7 +72,7 @@ fn read_list(row: Row, catalog: Catalog) -> List<Name> {
   if starts[list.size] is none {
     unread = starts.find_last_where(found => found is not none) else 0
     if list[unread..].starts_with("& ") { fail row.problem("an item is missing beside '&'") }
-    fail row.problem("no item line declares '{unknown_words(row.item, list, unread, catalog)}'")
+    fail undeclared(row, unknown_words(row.item_list, list, unread, catalog))
   }
 
   keys = read_back(list, starts, is_earliest: true)
@@ -78,24 +81,23 @@ fn read_list(row: Row, catalog: Catalog) -> List<Name> {
   proof is_read_back(list, starts, list.size, false, catalog)
   if keys != other_keys {
     fail row.problem(
-      "'{row.item.text}' can be read as more than one list of items: as {quoted(keys, catalog)},"
+      "'{row.item_list.text}' can be read as more than one list of items: as {quoted(keys, catalog)},"
         + " or as {quoted(other_keys, catalog)}; rename an item, or give each its own row"
     )
   }
 
-  if keys.size == 1 { [row.item] } else { as_written(keys, row.item.text) }
+  keys
 }
 
 // The row's own words from an offset in its list, up to the next declared item or the list's end.
-fn unknown_words(written: Name, list: Str, start: Size, catalog: Catalog) -> Text {
+fn unknown_words(written: ItemList, list: Str, start: Size, catalog: Catalog) -> Text {
   var end = start + 1
   while end < list.size {
     if list.bytes[..end].ends_with(joint) and item_sizes(list[end..], catalog).size > 0 { break }
     end += 1
   }
 
-  words = written.text.split(' ').list()
-  words[list[..start].count(" ")..list[..end].count(" ") - 1].join(" ")
+  as_written(written, start, end - joint.size)
 }
 
 // Spells the items as they were declared, so that the one to rename can be found.
@@ -171,27 +173,24 @@ fn read_back(list: Str, starts: [Starts?], is_earliest: Bool) -> List<Text> {
   keys
 }
 
-// Gives each key the row's own spelling. A name's key has the same spaces as its text.
-fn as_written(keys: [Text], written: Str) -> List<Name> {
-  claim keys_of(result) == keys
-
-  words = written.split(' ').list()
-  var items = List<Name>(), start = 0
-  for key in keys {
-    end = start + key.count(" ") + 1
-    items.push(Name { text: words[start..end].join(" "), key })
-    start = end + 1
-  }
-
-  items
-}
-
-fn refuse_repeats(items: [Name], row: Row) {
+fn refuse_duplicates(items: [Text], row: Row) {
   claim succeeds == are_distinct(items)
   claim if fails Problem(problem) { problem.place == row.place }
 
   var seen = Set<Text>()
-  for item in items {
-    if not seen.add(item.key) { fail row.problem("this row lists '{item.text}' twice") }
+  for at, item in items {
+    if seen.add(item) { continue }
+    start = items[..at].sum(earlier => earlier.size + joint.size)
+    fail row.problem("this row lists '{as_written(row.item_list, start, start + item.size)}' twice")
   }
+}
+
+fn undeclared(row: Row, words: Str) -> Problem { row.problem("no item line declares '{words}'") }
+
+// The row's own spelling of the whole words between two offsets in its key. A word may have more or
+// fewer bytes there, but a key has just the spaces that its text has. So counting spaces finds the
+// same words in both.
+fn as_written(written: ItemList, start: Int, end: Int) -> Text {
+  words = written.text.split(' ').list()
+  words[written.key[..start].count(" ")..written.key[..end].count(" ") + 1].join(" ")
 }

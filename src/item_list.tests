@@ -1,12 +1,18 @@
 import ./helpers { only_row, read_sheet }
 
-// Lists the items that a row is for, or says what stopped the bill.
+// Lists the items that a row is for, as it spells them, or says what stopped the bill.
 fn read_among(declared: [Str], written: Str) -> Text {
   declarations = declared.map(item => "item {item}: nr\n").join("")
   takeoff = read_sheet("s", "add {written}: 1\ntrade T\n{declarations}")
-  catalog = Catalog.of(takeoff.trades)
-  items = items_of(only_row(takeoff), catalog) catch problem { return problem.text() }
-  items.map(item => item.text).join(", ")
+  row = only_row(takeoff)
+  items = items_of(row, Catalog.of(takeoff.trades)) catch problem { return problem.text() }
+  var spellings = List<Text>(), start = 0
+  for item in items {
+    spellings.push(as_written(row.item_list, start, start + item.size))
+    start += item.size + joint.size
+  }
+
+  spellings.join(", ")
 }
 
 fn listed(written: Str) -> Text {

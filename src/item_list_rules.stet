@@ -11,18 +11,16 @@ spec fn is_reading(keys: [Text], list: [u8], catalog: Catalog) -> Bool {
 
 // The row lists these declared items, in this order.
 pub spec fn lists(row: Row, keys: [Text], catalog: Catalog) -> Bool {
-  is_reading(keys, row.item.key.bytes + joint.bytes, catalog)
+  is_reading(keys, row.item_list.key.bytes + joint.bytes, catalog)
 }
 
 spec fn reads_as_list(row: Row, catalog: Catalog) -> Bool {
-  any keys: List<Text> { lists(row, keys, catalog) and keys != [row.item.key] }
+  any keys: List<Text> { lists(row, keys, catalog) and keys != [row.item_list.key] }
 }
 
-pub spec fn keys_of(items: [Name]) -> [Text] { items.map(item => item.key) }
-
-pub spec fn are_distinct(items: [Name]) -> Bool {
+spec fn are_distinct(items: [Text]) -> Bool {
   every at, item in items {
-    every earlier in items[..at] { earlier.key != item.key }
+    every earlier in items[..at] { earlier != item }
   }
 }
 
@@ -31,12 +29,10 @@ pub proof fn more_items_move_no_row(row: Row, catalog: Catalog, larger: Catalog)
   require every key, _ in catalog.items { larger.items.has(key) }
 
   claim if items_of(row, catalog) returns items and items_of(row, larger) returns later {
-    keys_of(later) == keys_of(items)
+    later == items
   }
 
-  if items_of(row, catalog) returns items and row.item.key.has('&') {
-    prove lists(row, keys_of(items), larger)
-  }
+  if items_of(row, catalog) returns items { prove lists(row, items, larger) }
 }
 
 // A declared item's key and its joint fill this stretch of the list.
@@ -128,29 +124,30 @@ proof fn every_reading_is_found(
 }
 
 proof fn whole_name_is_a_reading(row: Row, catalog: Catalog) {
-  claim if catalog.items.has(row.item.key) { lists(row, [row.item.key], catalog) }
+  claim if catalog.items.has(row.item_list.key) { lists(row, [row.item_list.key], catalog) }
 }
 
 // An item of a list that has one reading has just one itself, or the list would have another.
-pub proof fn own_row_is_for_its_item(row: Row, items: [Name], own: Row, catalog: Catalog) {
+pub proof fn own_row_is_for_its_item(row: Row, items: [Text], own: Row, catalog: Catalog) {
   require items_of(row, catalog) returns listed and listed == items
-  require items.has(own.item)
+  require items.has(own.item_list.key)
   claim not (items_of(own, catalog) fails _)
-  claim if items_of(own, catalog) returns alone { alone.size == 1 and alone[0].key == own.item.key }
+  claim if items_of(own, catalog) returns alone { alone == [own.item_list.key] }
 
-  if not row.item.key.has('&') { return }
-  at = items.find(own.item) else return
-  spec keys = keys_of(items)
-  prove keys[at] == own.item.key
+  if not row.item_list.key.has('&') { return }
+  at = items.find(own.item_list.key) else return
   prove every inner: List<Text> {
-    if lists(own, inner, catalog) { inner == [own.item.key] }
+    if lists(own, inner, catalog) { inner == [own.item_list.key] }
   } by {
-    readings_splice(row, keys, at, own, inner, catalog)
-    spec spliced = keys[..at] + inner + keys[at + 1..]
+    readings_splice(row, items, at, own, inner, catalog)
+    spec spliced = items[..at] + inner + items[at + 1..]
     fewer_keys_than_bytes(spliced)
   }
 }
 
+// What `items_of` claims of every reading holds only of those that fit in a List, and one that a
+// proof puts together could be of any size. This shows that it's no longer than its row, so it
+// fits.
 proof fn fewer_keys_than_bytes(keys: [Text]) {
   claim joined(keys).size >= 3 * keys.size
 
@@ -166,7 +163,7 @@ proof fn readings_splice(
   catalog: Catalog,
 ) {
   require lists(row, keys, catalog) and lists(own, inner, catalog)
-  require at < keys.size and keys[at] == own.item.key
+  require at < keys.size and keys[at] == own.item_list.key
   claim lists(row, keys[..at] + inner + keys[at + 1..], catalog)
 
   prove keys == keys[..at] + [keys[at]] + keys[at + 1..]

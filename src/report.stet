@@ -78,7 +78,7 @@ fn lines_by_item(catalog: Catalog, shown: [Working]) -> Map<Text, List<Line>> {
       (by_item.get(key) else []) == working_lines(key, listing.item.unit, shown[..at])
     }
 
-    key = working.row.item.key
+    key = working.item
     by_item.get_or_insert(key, []).push(:working(working, catalog.items[key].item.unit))
   }
 

@@ -5,7 +5,7 @@ type NamedTrade = MapEntry<Text, Text>
 type ListedItem = MapEntry<Text, Listing>
 
 spec fn working_lines(key: Text, unit: Unit, shown: [Working]) -> [Line] {
-  shown.flat_map(one => if one.row.item.key == key { [Line.working(one, unit)] } else { [] })
+  shown.flat_map(one => if one.item == key { [Line.working(one, unit)] } else { [] })
 }
 
 // A measured item has its own total, and then its own workings in its own unit.

@@ -39,12 +39,15 @@ pub data Definition { place: Place, name: Name, figures: Factors }
 
 pub type Action = add | deduct
 
-// `size` is that of a single thing, and `times` is how many of them the row itself counts. `item`
-// is as it's written, so it may list several items, which item_list.stet tells apart.
+// All that a row has before its colon: an item's name, or several that are joined by ampersands.
+// Its key is made as a name's is. Only item_list.stet can tell which items those are.
+pub data ItemList { text: Text, key: Text }
+
+// `size` is that of a single thing, and `times` is how many of them the row itself counts.
 pub type Row {
   pub readonly place: Place,
   pub readonly action: Action,
-  pub readonly item: Name,
+  pub readonly item_list: ItemList,
   pub readonly times: Nat,
   pub readonly size: Quantity,
 }
@@ -52,15 +55,6 @@ pub type Row {
   claim if @size.kind is :count { @size.ticks.value() == 1 }
 
 pub fn Row.problem(self, message: Str) -> Problem { Problem { place: @place, message } }
-
-// The row that one of its items would have to itself, with the same figures in the same place.
-pub fn Row.for_item(self, take item: Name) -> Row {
-  claim result.item == old item
-  claim result.place == @place and result.action == @action
-  claim result.times == @times and result.size == @size
-
-  Row { place: @place, action: @action, item, times: @times, size: @size }
-}
 
 // `place` is the line that opens the group.
 pub data Group { place: Place, times: Nat, entries: List<Entry> = [] }
@@ -326,7 +320,7 @@ fn Line.row(self, action: Action, names: Names) -> Row {
     @has_figures(Measurement { times: result.times, size: result.size }, names)
       and result.place == @place
       and result.action == action
-      and @names(result.item)
+      and @names(Name { text: result.item_list.text, key: result.item_list.key })
   }
 
   claim if succeeds and action is :deduct {
@@ -334,13 +328,13 @@ fn Line.row(self, action: Action, names: Names) -> Row {
       and measurement.parse_opening(written.trim(), names) returns _
   }
 
-  (item, figures) = @name_and_value("Wall plaster: 4.2 m x 2.7 m")
+  (Name { text, key }, figures) = take @name_and_value("Wall plaster: 4.2 m x 2.7 m")
   Measurement { times, size } = match action {
     :add => @measurement(figures, names)
     :deduct => @opening(figures, names)
   }
 
-  Row { place: @place, action, item, times, size }
+  Row { place: @place, action, item_list: ItemList { text, key }, times, size }
 }
 
 // A group's name is only there for the reader. It may have no colon, since a count that was taken

@@ -22,7 +22,7 @@ test "a sheet has trades with their items, and rows" {
 
   row = only_row(sheet)
   expect row.place == Place { sheet: "s", line: 5 }
-  expect row.item.key == item.name.key
+  expect row.item_list.key == item.name.key
   expect row.times == Nat.from_u64(2) and row.size == Quantity.read("1.5", :m3)
 }
 
@@ -30,7 +30,7 @@ test "a name may have a slash, and ignores the case and the form of an accent" {
   sheet = read_sheet("s", "trade A\nitem Béton C25/30: m3\nadd BE\u{301}TON c25/30: 1 m3 // pads")
   item = sheet.trades[0].items[0]
   row = only_row(sheet)
-  expect item.name.text == "Béton C25/30" and row.item.key == item.name.key
+  expect item.name.text == "Béton C25/30" and row.item_list.key == item.name.key
 }
 
 test "a trade's name is all the rest of its line, up to any comment" {
