@@ -9,6 +9,10 @@ pub type Factor = figure(Quantity) | name(Name) | brackets(List<Term>)
 // Brackets with no + or - of their own hold a single term, which isn't taken away.
 pub data Term { is_taken_away: Bool, factors: Factors }
 
+// A figure's `text`, split after its first number and after the word that follows. Any part may be
+// empty, and none has been checked. `unit` is none if the symbol is unknown.
+data WrittenFigure { text: Str, number: Str, symbol: Str, unit: Unit?, rest: Str }
+
 const max_bracket_depth = 100
 
 const number_chars = ascii_set("0123456789.,")
@@ -64,31 +68,7 @@ fn read_factor(edit input: Scanner, depth: Int) -> Factor {
     return :name(Name.read(written) else fail Mistake.missing_name)
   }
 
-  // A leading sign is kept with its number, which is then refused for having one.
-  start = input.offset()
-  _ = input.eat("+") or input.eat("-")
-  _ = input.eat_chars_while(c => not ends_a_figure(c))
-  written = unicode.trim(input.text_since(start))
-  figure = parse_factor(written)
-  if input.rest.strip_prefix("-") is some(after) { refuse_dashed_inches(written, after) }
-
-  :figure(figure)
-}
-
-// A drawing gives twelve and a half feet as 12' - 6", so "12 ft - 6 in" may be no subtraction.
-// `before` is the figure before a minus, and `after` is all that follows it.
-fn refuse_dashed_inches(before: Str, after: Str) {
-  feet = number_before("ft", before) else return
-  var input = scan.new(after)
-  inches = number_before("in", input.eat_chars_while(c => not ends_a_figure(c))) else return
-  length = Quantity.read(inches, :inch) else return
-  if not feet.has('.') and length.ticks.compare(Unit.ft.ticks()) < 0 {
-    fail Mistake.dashed_inches(feet, inches)
-  }
-}
-
-fn number_before(symbol: Str, figure: Str) -> Str? {
-  unicode.trim(try unicode.trim(figure).strip_suffix(symbol))
+  :figure(read_figure(edit input))
 }
 
 // Reads what's inside round brackets, and the one that closes them.
@@ -121,16 +101,64 @@ fn unexpected(input: Scanner) -> Mistake {
   }
 }
 
-// Feet and inches are the only figures that may stand side by side. With any others, as in
+// A drawing gives twelve and a half feet as 12' - 6", so "12 ft - 6 in" could be one figure or two,
+// and is refused.
+fn read_figure(edit input: Scanner) -> Quantity {
+  figure = scan_figure(edit input)
+  whole = figure.whole_quantity()
+  if figure.is_whole_feet()
+      and figure_after_dash(input) is some(next)
+      and next.is_under_twelve_inches() {
+    fail Mistake.dashed_inches(figure.number, next.number)
+  }
+
+  whole
+}
+
+fn figure_after_dash(input: Scanner) -> WrittenFigure? {
+  var ahead = scan.new(try input.rest.strip_prefix("-"))
+  scan_figure(edit ahead)
+}
+
+fn scan_figure(edit input: Scanner) -> WrittenFigure {
+  // A leading sign is kept with its number, which is then refused for having one.
+  start = input.offset()
+  _ = input.eat("+") or input.eat("-")
+  _ = input.eat_chars_while(c => not ends_a_figure(c))
+  WrittenFigure.of(unicode.trim(input.text_since(start)))
+}
+
+// A number with no symbol is a count.
+fn WrittenFigure.of(text: Str) -> WrittenFigure {
+  number = text[..text.skip(0, number_chars)]
+  var input = scan.new(unicode.trim(text[number.size..]))
+  symbol = input.eat_chars_while(c => not c.is_space())
+  unit: Unit? = if symbol.is_empty() { Unit.nr } else { Unit.from_symbol(symbol) }
+  WrittenFigure { text, number, symbol, unit, rest: unicode.trim(input.rest) }
+}
+
+fn WrittenFigure.is_whole_feet(self) -> Bool {
+  @unit is some(:ft) and @rest.is_empty() and not @number.has('.')
+}
+
+fn WrittenFigure.is_under_twelve_inches(self) -> Bool {
+  @unit is some(:inch)
+    and @rest.is_empty()
+    and Quantity.read(@number, :inch) is some(length)
+    and length.ticks.compare(Unit.ft.ticks()) < 0
+}
+
+// Feet and inches are the only numbers that may stand side by side. With any others, as in
 // "4 m 3 m", an x was probably left out.
-fn parse_factor(text: Str) -> Quantity {
-  // Two figures are only ever added if both are lengths, and none is left unread.
-  claim if succeeds and parse_figure(text) returns (head, _, tail) {
-    if tail.is_empty() {
+fn WrittenFigure.whole_quantity(self) -> Quantity {
+  // Two numbers are only ever added if both are lengths, and none is left unread.
+  claim if succeeds and @first_quantity() returns head {
+    if @rest.is_empty() {
       result == head
     } else {
-      parse_figure(tail) returns (next, _, unread)
-        and unread.is_empty()
+      tail = WrittenFigure.of(@rest)
+      tail.first_quantity() returns next
+        and tail.rest.is_empty()
         and head.kind is :length
         and next.kind is :length
         and result.kind is :length
@@ -138,36 +166,26 @@ fn parse_factor(text: Str) -> Quantity {
     }
   }
 
-  (first, unit, rest) = parse_figure(text)
-  if rest.is_empty() { return first }
+  first = @first_quantity()
+  if @rest.is_empty() { return first }
 
-  (second, second_unit, extra) = parse_figure(rest)
-  if unit is not :ft or second_unit is not :inch or not extra.is_empty() {
-    fail Mistake.missing_times_sign(text)
+  beside = WrittenFigure.of(@rest)
+  second = beside.first_quantity()
+  if @unit is not some(:ft) or beside.unit is not some(:inch) or not beside.rest.is_empty() {
+    fail Mistake.missing_times_sign(@text)
   }
 
   Quantity { kind: :length, ticks: first.ticks.add(second.ticks) }
 }
 
-// Reads a number and its unit, and returns what's left. A number with no unit is a count.
-fn parse_figure(text: Str) -> (Quantity, Unit, Str) {
-  if text.is_empty() { fail Mistake.missing_number }
-  number = text[..text.skip(0, number_chars)]
-  if number.is_empty() { fail Mistake.bad_number(text) }
+// What the first number comes to in its unit, whatever follows them.
+fn WrittenFigure.first_quantity(self) -> Quantity {
+  if @text.is_empty() { fail Mistake.missing_number }
+  if @number.is_empty() { fail Mistake.bad_number(@text) }
 
-  after_number = unicode.trim(text[number.size..])
-  var input = scan.new(after_number)
-  symbol = input.eat_chars_while(c => not c.is_space())
-  unit: Unit = if symbol.is_empty() {
-    :nr
-  } else {
-    Unit.from_symbol(symbol) else fail Mistake.unknown_unit(symbol)
+  unit = @unit else fail Mistake.unknown_unit(@symbol)
+  Quantity.read(@number, unit) else {
+    is_fraction = Quantity.read(@number, :m) is not none
+    fail if is_fraction { Mistake.fractional_count(@number) } else { Mistake.bad_number(@text) }
   }
-
-  figure = Quantity.read(number, unit) else {
-    is_fraction = Quantity.read(number, :m) is not none
-    fail if is_fraction { Mistake.fractional_count(number) } else { Mistake.bad_number(text) }
-  }
-
-  (figure, unit, unicode.trim(input.rest))
 }
