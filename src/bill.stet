@@ -48,12 +48,17 @@ pub fn total(entries: [Entry], catalog: Catalog) -> Bill {
   }
 
   var workings = List<Working>()
-  work_out(entries, Nat.from_u64(1), catalog, edit workings)
+  work_out_entries(entries, Nat.from_u64(1), catalog, edit workings)
   Bill { totals: add_up(workings), workings }
 }
 
 // `repeats` is the product of the multipliers of all the groups around these entries.
-fn work_out(entries: [Entry], repeats: Nat, catalog: Catalog, edit workings: List<Working>) {
+fn work_out_entries(
+  entries: [Entry],
+  repeats: Nat,
+  catalog: Catalog,
+  edit workings: List<Working>,
+) {
   from entries
 
   claim succeeds == every entry in entries { has_only_billable_rows(entry, catalog) }
@@ -93,7 +98,8 @@ fn work_out(entries: [Entry], repeats: Nat, catalog: Catalog, edit workings: Lis
 
     match entry {
       :row(row) => work_out_row(row, repeats, catalog, edit workings)
-      :group(group) => work_out(group.entries, repeats.mul(group.times), catalog, edit workings)
+      :group(group) =>
+        work_out_entries(group.entries, repeats.mul(group.times), catalog, edit workings)
     }
   }
 }

@@ -7,7 +7,7 @@ import ./sheet { Definition, Problem }
 // The most names that may be built one on another, counting both ends.
 const max_chain = 100
 
-pub fn work_out(definitions: [Definition]) -> Names {
+pub fn evaluate(definitions: [Definition]) -> Names {
   // Each name is given once, and stands for what its figures come to, even if nothing uses it.
   claim if succeeds { are_distinct(definitions) }
   claim if succeeds {

@@ -56,11 +56,11 @@ spec fn factor_writes_out(long: Factor, short: Factor, definitions: [Definition]
 // is all that a row, a repeat or a threshold goes by, both to accept figures and to bill them.
 pub proof fn a_name_is_its_figures(long: [Factor], short: [Factor], definitions: [Definition]) {
   require writes_out(long, short, definitions)
-  claim if work_out(definitions) returns names {
+  claim if evaluate(definitions) returns names {
     meaning_of(long, names) == meaning_of(short, names)
   }
 
-  if work_out(definitions) returns names { factors_mean_the_same(long, short, definitions, names) }
+  if evaluate(definitions) returns names { factors_mean_the_same(long, short, definitions, names) }
 }
 
 proof fn factors_mean_the_same(long: [Factor], short: [Factor], given: [Definition], names: Names) {

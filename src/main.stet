@@ -103,7 +103,7 @@ fn run(options: Options) -> Text {
     any read_sheets(files) returned sheets {
       identical(files, options.files[..])
         and sheet.definitions(sheets) returns lets
-        and definitions.work_out(lets) returns names
+        and definitions.evaluate(lets) returns names
         and sheet.parse_all(sheets, names) returns takeoff
         and Catalog.of(takeoff.trades) returns catalog
         and bill.total(takeoff.entries, catalog) returns totalled
@@ -112,7 +112,7 @@ fn run(options: Options) -> Text {
   }
 
   sheets = read_sheets(options.files)
-  names = definitions.work_out(sheet.definitions(sheets))
+  names = definitions.evaluate(sheet.definitions(sheets))
   takeoff = sheet.parse_all(sheets, names)
   catalog = Catalog.of(takeoff.trades)
   totalled = bill.total(takeoff.entries, catalog)

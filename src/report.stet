@@ -9,7 +9,7 @@ import ./quantity { Unit }
 import ./sheet { Item }
 
 // A line of the bill, before it's put into words.
-type Line = blank | heading(Text) | total(read Item, read Integer) | working(read Working, Unit)
+type BillLine = blank | heading(Text) | total(read Item, read Integer) | working(read Working, Unit)
 
 pub fn bill_table(bill: Bill, catalog: Catalog, shows_workings: Bool) -> Text {
   proved require can_list(catalog, bill.totals)
@@ -20,7 +20,7 @@ pub fn bill_table(bill: Bill, catalog: Catalog, shows_workings: Bool) -> Text {
 }
 
 // Trades and items come in the order that they were declared. Those with no rows are left out.
-fn lay_out(catalog: Catalog, totals: Totals, shown: [Working]) -> List<Line> {
+fn lay_out(catalog: Catalog, totals: Totals, shown: [Working]) -> List<BillLine> {
   claim is_layout_of(result, sections(catalog.trade_names.entry_list(), catalog, totals, shown))
 
   // No measured item is left off the bill, or is on it twice.
@@ -33,7 +33,7 @@ fn lay_out(catalog: Catalog, totals: Totals, shown: [Working]) -> List<Line> {
   spec trades = catalog.trade_names.entry_list()
   proof billed_once(catalog, totals, shown)
   by_trade = lines_by_trade(catalog, totals, shown)
-  var lines = List<Line>()
+  var lines = List<BillLine>()
   for key, name in catalog.trade_names {
     invariant is_layout_of(
       lines,
@@ -49,11 +49,11 @@ fn lay_out(catalog: Catalog, totals: Totals, shown: [Working]) -> List<Line> {
   lines
 }
 
-fn lines_by_trade(catalog: Catalog, totals: Totals, shown: [Working]) -> Map<Text, List<Line>> {
+fn lines_by_trade(catalog: Catalog, totals: Totals, shown: [Working]) -> Map<Text, List<BillLine>> {
   claim holds_lines(result, catalog.items.entry_list(), totals, shown)
 
   by_item = lines_by_item(catalog, shown)
-  var by_trade = Map<Text, List<Line>>()
+  var by_trade = Map<Text, List<BillLine>>()
   spec items = catalog.items.entry_list()
   for key, listing in catalog.items {
     invariant holds_lines(by_trade, items[..items.size - _rest.size()], totals, shown)
@@ -67,12 +67,12 @@ fn lines_by_trade(catalog: Catalog, totals: Totals, shown: [Working]) -> Map<Tex
   by_trade
 }
 
-fn lines_by_item(catalog: Catalog, shown: [Working]) -> Map<Text, List<Line>> {
+fn lines_by_item(catalog: Catalog, shown: [Working]) -> Map<Text, List<BillLine>> {
   claim every key, listing in catalog.items {
     (result.get(key) else []) == working_lines(key, listing.item.unit, shown)
   }
 
-  var by_item = Map<Text, List<Line>>()
+  var by_item = Map<Text, List<BillLine>>()
   for at, working in shown {
     invariant every key, listing in catalog.items {
       (by_item.get(key) else []) == working_lines(key, listing.item.unit, shown[..at])
@@ -85,7 +85,7 @@ fn lines_by_item(catalog: Catalog, shown: [Working]) -> Map<Text, List<Line>> {
   by_item
 }
 
-fn Line.cells(self) -> List<Text> {
+fn BillLine.cells(self) -> List<Text> {
   // An item's figure is its own total, in the unit that's printed beside it.
   claim if self is :total(item, total) {
     result.size == 3 and result[1] == item.unit.format(total) and result[2] == item.unit.symbol()

@@ -4,18 +4,23 @@ part of report
 type NamedTrade = MapEntry<Text, Text>
 type ListedItem = MapEntry<Text, Listing>
 
-spec fn working_lines(key: Text, unit: Unit, shown: [Working]) -> [Line] {
-  shown.flat_map(one => if one.item == key { [Line.working(one, unit)] } else { [] })
+spec fn working_lines(key: Text, unit: Unit, shown: [Working]) -> [BillLine] {
+  shown.flat_map(one => if one.item == key { [BillLine.working(one, unit)] } else { [] })
 }
 
 // A measured item has its own total, and then its own workings in its own unit.
-spec fn item_lines(listed: ListedItem, totals: Totals, shown: [Working]) -> [Line] {
+spec fn item_lines(listed: ListedItem, totals: Totals, shown: [Working]) -> [BillLine] {
   item = listed.value.item
   total = totals.get(listed.key) else return []
-  [Line.total(item, total)] + working_lines(listed.key, item.unit, shown)
+  [BillLine.total(item, total)] + working_lines(listed.key, item.unit, shown)
 }
 
-spec fn trade_lines(trade: Text, items: [ListedItem], totals: Totals, shown: [Working]) -> [Line] {
+spec fn trade_lines(
+  trade: Text,
+  items: [ListedItem],
+  totals: Totals,
+  shown: [Working],
+) -> [BillLine] {
   items.flat_map(item => if item.value.trade == trade {
     item_lines(item, totals, shown)
   } else {
@@ -24,9 +29,14 @@ spec fn trade_lines(trade: Text, items: [ListedItem], totals: Totals, shown: [Wo
 }
 
 // A trade that has a measured item gets a blank line, its name and its items.
-spec fn section(trade: NamedTrade, catalog: Catalog, totals: Totals, shown: [Working]) -> [Line] {
+spec fn section(
+  trade: NamedTrade,
+  catalog: Catalog,
+  totals: Totals,
+  shown: [Working],
+) -> [BillLine] {
   items = trade_lines(trade.key, catalog.items.entry_list(), totals, shown)
-  if items.is_empty() { [] } else { [Line.blank, :heading(trade.value)] + items }
+  if items.is_empty() { [] } else { [BillLine.blank, :heading(trade.value)] + items }
 }
 
 spec fn sections(
@@ -34,16 +44,16 @@ spec fn sections(
   catalog: Catalog,
   totals: Totals,
   shown: [Working],
-) -> [Line] {
+) -> [BillLine] {
   trades.flat_map(trade => section(trade, catalog, totals, shown))
 }
 
 // The first section has no blank line above it.
-spec fn is_layout_of(lines: [Line], all: [Line]) -> Bool {
-  all == if lines.is_empty() { [] } else { [Line.blank] + lines }
+spec fn is_layout_of(lines: [BillLine], all: [BillLine]) -> Bool {
+  all == if lines.is_empty() { [] } else { [BillLine.blank] + lines }
 }
 
-spec fn times_billed(key: Text, lines: [Line]) -> Int {
+spec fn times_billed(key: Text, lines: [BillLine]) -> Int {
   lines.count(line => line is :total(item, _) and item.name.key == key)
 }
 
@@ -55,7 +65,7 @@ pub spec fn can_list(catalog: Catalog, totals: Totals) -> Bool {
 }
 
 spec fn holds_lines(
-  by_trade: Map<Text, List<Line>>,
+  by_trade: Map<Text, List<BillLine>>,
   items: [ListedItem],
   totals: Totals,
   shown: [Working],

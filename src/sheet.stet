@@ -60,7 +60,8 @@ pub fn Row.problem(self, message: Str) -> Problem { Problem { place: @place, mes
 pub data Group { place: Place, times: Nat, entries: List<Entry> = [] }
 pub type Entry = row(Row) | group(Group)
 
-pub data Sheet { trades: List<Trade> = [], entries: List<Entry> = [] }
+// The declarations and rows of any number of sheets.
+pub data Takeoff { trades: List<Trade> = [], entries: List<Entry> = [] }
 
 // Groups are totalled by recursion, so a sheet mustn't be able to use up the stack.
 const max_nesting = 100
@@ -69,7 +70,7 @@ const max_nesting = 100
 pub type Line { place: Place, keyword: Text, rest: Text }
 
 // `open_groups` are those that haven't had their `end` yet, with the innermost last.
-type Parser { sheet: Sheet = Sheet {}, open_groups: List<Group> = [] }
+type Parser { takeoff: Takeoff = Takeoff {}, open_groups: List<Group> = [] }
 
 // The `let` lines of all the sheets, wherever they stand.
 pub fn definitions(sheets: [List<Line>]) -> List<Definition> {
@@ -92,7 +93,7 @@ pub fn definitions(sheets: [List<Line>]) -> List<Definition> {
 }
 
 // Reads the sheets as one. Each is parsed alone, so a group or a trade can't run on into the next.
-pub fn parse_all(sheets: [List<Line>], names: Names) -> Sheet {
+pub fn parse_all(sheets: [List<Line>], names: Names) -> Takeoff {
   // Each sheet is parsed once, and all of its rows and declarations are kept.
   claim if succeeds {
     parse.calls.size == sheets.size
@@ -106,11 +107,11 @@ pub fn parse_all(sheets: [List<Line>], names: Names) -> Sheet {
     at < sheets.size and lines == sheets[at] and identical(given, names)
   }
 
-  var combined = Sheet {}
+  var combined = Takeoff {}
   for at, lines in sheets {
     invariant parse.calls.size == at
 
-    Sheet { trades, entries } = take parse(lines, names)
+    Takeoff { trades, entries } = take parse(lines, names)
     combined.trades.append(trades)
     combined.entries.append(entries)
   }
@@ -118,7 +119,7 @@ pub fn parse_all(sheets: [List<Line>], names: Names) -> Sheet {
   combined
 }
 
-fn parse(lines: [Line], names: Names) -> Sheet {
+fn parse(lines: [Line], names: Names) -> Takeoff {
   // A line that can't be understood, or is out of place, is never skipped. Nothing else is refused.
   claim succeeds == is_well_formed(lines, names)
 
@@ -138,9 +139,9 @@ fn parse(lines: [Line], names: Names) -> Sheet {
   var parser = Parser {}
   for at, line in lines {
     invariant parser.outline() == lines[..at].flat_map(done => done.outline(names))
-    invariant parser.sheet.declares_as(lines[..at], names)
+    invariant parser.takeoff.declares_as(lines[..at], names)
     invariant parser.open_groups.size == depth_after(lines[..at]) <= max_nesting
-    invariant (parser.sheet.trades.size > 0) == has_trade(lines[..at])
+    invariant (parser.takeoff.trades.size > 0) == has_trade(lines[..at])
 
     parser.read_line(line, names)
   }
@@ -149,35 +150,36 @@ fn parse(lines: [Line], names: Names) -> Sheet {
     fail Problem { place: group.place, message: "this repeat has no end" }
   }
 
-  proof entries_read_down(parser.sheet.entries, [], [])
-  parser.sheet
+  proof entries_read_down(parser.takeoff.entries, [], [])
+  parser.takeoff
 }
 
 fn Parser.read_line(edit self, line: Line, names: Names) {
   claim if succeeds { @outline() == (old self).outline() + line.outline(names) }
   claim if succeeds {
     every of_items: Bool {
-      @sheet.declarations(of_items)
-        == (old @sheet).declarations(of_items) + line.declarations(of_items, names)
+      @takeoff.declarations(of_items)
+        == (old @takeoff).declarations(of_items) + line.declarations(of_items, names)
     }
   }
 
   claim if old @open_groups.size <= max_nesting {
-    succeeds == line.may_follow(old @open_groups.size, old @sheet.trades.size > 0, names)
+    succeeds == line.may_follow(old @open_groups.size, old @takeoff.trades.size > 0, names)
   }
 
   match line.keyword {
-    "trade" => @sheet.trades.push(Trade { name: line.name(line.rest) })
+    "trade" => @takeoff.trades.push(Trade { name: line.name(line.rest) })
     "item" => {
-      edit trade = @sheet.trades.last() else fail line.problem("an item needs a trade above it")
+      edit trade = @takeoff.trades.last() else fail line.problem("an item needs a trade above it")
       trade.items.push(line.item())
     }
     "threshold" => {
-      edit trade = @sheet.trades.last() else fail line.problem("a threshold needs a trade above it")
+      edit trade =
+        @takeoff.trades.last() else fail line.problem("a threshold needs a trade above it")
       trade.thresholds.push(line.threshold(names))
-      prove @sheet.declarations(of_items: true) == (old @sheet).declarations(of_items: true)
-      prove @sheet.declarations(of_items: false)
-        == (old @sheet).declarations(of_items: false) + line.declarations(of_items: false, names)
+      prove @takeoff.declarations(of_items: true) == (old @takeoff).declarations(of_items: true)
+      prove @takeoff.declarations(of_items: false)
+        == (old @takeoff).declarations(of_items: false) + line.declarations(of_items: false, names)
     }
     "let" => {}  // This was read beforehand, by `definitions`.
     "add" => @add_entry(:row(line.row(:add, names)))
@@ -207,7 +209,7 @@ fn Parser.add_entry(edit self, take entry: Entry) {
   if edit @open_groups.last() is some(group) {
     group.entries.push(entry)
   } else {
-    @sheet.entries.push(entry)
+    @takeoff.entries.push(entry)
   }
 }
 
@@ -272,7 +274,7 @@ fn Line.item(self) -> Item {
     @rest.cut_last(':').1 is some(symbol)
       and Unit.from_symbol(symbol.trim()) == result.unit
       and result.place == @place
-      and @names(result.name)
+      and @has_name(result.name)
   }
 
   (name, symbol) = @name_and_value("Wall plaster: m2")
@@ -303,7 +305,7 @@ fn Line.definition(self) -> Definition {
       and measurement.parse_factors(after_colon.trim()) returns factors
       and result.figures == factors
       and result.place == @place
-      and @names(result.name)
+      and @has_name(result.name)
   }
 
   (name, written) = @name_and_value("Height: 2.7 m")
@@ -320,7 +322,7 @@ fn Line.row(self, action: Action, names: Names) -> Row {
     @has_figures(Measurement { times: result.times, size: result.size }, names)
       and result.place == @place
       and result.action == action
-      and @names(Name { text: result.item_list.text, key: result.item_list.key })
+      and @has_name(Name { text: result.item_list.text, key: result.item_list.key })
   }
 
   claim if succeeds and action is :deduct {

@@ -6,7 +6,7 @@ fn refusal(contents: [u8]) -> Text {
 }
 
 test "a sheet has trades with their items, and rows" {
-  sheet = read_sheet(
+  takeoff = read_sheet(
     "s",
     """
       // Ground floor
@@ -16,27 +16,27 @@ test "a sheet has trades with their items, and rows" {
       ADD  mix   1:2:4 : 2 x 3 m x 1 m x 500 mm  // pads
       """,
   )
-  expect sheet.trades.map(trade => trade.name.text) == ["Concrete"]
-  item = sheet.trades[0].items[0]
+  expect takeoff.trades.map(trade => trade.name.text) == ["Concrete"]
+  item = takeoff.trades[0].items[0]
   expect item.name.text == "Mix 1:2:4" and item.unit == :m3
 
-  row = only_row(sheet)
+  row = only_row(takeoff)
   expect row.place == Place { sheet: "s", line: 5 }
   expect row.item_list.key == item.name.key
   expect row.times == Nat.from_u64(2) and row.size == Quantity.read("1.5", :m3)
 }
 
 test "a name may have a slash, and ignores the case and the form of an accent" {
-  sheet = read_sheet("s", "trade A\nitem Béton C25/30: m3\nadd BE\u{301}TON c25/30: 1 m3 // pads")
-  item = sheet.trades[0].items[0]
-  row = only_row(sheet)
+  takeoff = read_sheet("s", "trade A\nitem Béton C25/30: m3\nadd BE\u{301}TON c25/30: 1 m3 // pads")
+  item = takeoff.trades[0].items[0]
+  row = only_row(takeoff)
   expect item.name.text == "Béton C25/30" and row.item_list.key == item.name.key
 }
 
 test "a trade's name is all the rest of its line, up to any comment" {
-  sheet = read_sheet("s", "trade 09: Finishes add Doors: 2 // by others")
-  expect sheet.trades.map(trade => trade.name.text) == ["09: Finishes add Doors: 2"]
-  expect sheet.entries.is_empty()
+  takeoff = read_sheet("s", "trade 09: Finishes add Doors: 2 // by others")
+  expect takeoff.trades.map(trade => trade.name.text) == ["09: Finishes add Doors: 2"]
+  expect takeoff.entries.is_empty()
 }
 
 test "a sheet that was saved on Windows reads the same" {

@@ -65,7 +65,7 @@ spec fn outline_of(entries: [Entry]) -> [Mark] { entries.flat_map(entry => entry
 spec fn Group.open_outline(self) -> [Mark] { [:open(@place, @times)] + outline_of(@entries) }
 
 spec fn Parser.outline(self) -> [Mark] {
-  outline_of(@sheet.entries) + @open_groups.flat_map(group => group.open_outline())
+  outline_of(@takeoff.entries) + @open_groups.flat_map(group => group.open_outline())
 }
 
 // A row, with the product of the multipliers of the groups around it.
@@ -139,11 +139,11 @@ spec fn Trade.declarations(self, of_items: Bool) -> [Declaration] {
     }
 }
 
-spec fn Sheet.declarations(self, of_items: Bool) -> [Declaration] {
+spec fn Takeoff.declarations(self, of_items: Bool) -> [Declaration] {
   @trades.flat_map(trade => trade.declarations(of_items))
 }
 
-spec fn Sheet.declares_as(self, lines: [Line], names: Names) -> Bool {
+spec fn Takeoff.declares_as(self, lines: [Line], names: Names) -> Bool {
   @declarations(of_items: true) == lines.flat_map(line => line.declarations(of_items: true, names))
     and @declarations(of_items: false)
       == lines.flat_map(line => line.declarations(of_items: false, names))
@@ -203,7 +203,7 @@ spec fn is_well_formed(lines: [Line], names: Names) -> Bool {
 }
 
 // The name is what stands before the line's last colon.
-spec fn Line.names(self, name: Name) -> Bool {
+spec fn Line.has_name(self, name: Name) -> Bool {
   name.text == @rest.cut_last(':').0.trim() and name.key == unicode.name_key(name.text)
 }
 
