@@ -1,13 +1,13 @@
 // Works out what the `let` lines give. They may use one another in any order, but not in a circle.
 part definitions_rules
 
-import ./measurement { Factor, Names, meaning_of }
+import ./measurement { Factor, LetValues, meaning_of }
 import ./sheet { Definition, Problem }
 
 // The most names that may be built one on another, counting both ends.
 const max_chain = 100
 
-pub fn evaluate(definitions: [Definition]) -> Names {
+pub fn evaluate(definitions: [Definition]) -> LetValues {
   // Each name is given once, and stands for what its figures come to, even if nothing uses it.
   claim if succeeds { are_distinct(definitions) }
   claim if succeeds {
@@ -22,28 +22,28 @@ pub fn evaluate(definitions: [Definition]) -> Names {
 
   positions = positions_by_key(definitions)
   order = in_order_of_need(definitions, positions)
-  var names = Names(), chains = Map<Text, Int>()
+  var lets = LetValues(), chains = Map<Text, Int>()
   for step, at in order {
-    invariant every done in order[..step] { is_kept(definitions[done], names) }
-    invariant every key, _ in names {
+    invariant every done in order[..step] { is_kept(definitions[done], lets) }
+    invariant every key, _ in lets {
       any done in order[..step] { definitions[done].name.key == key }
     }
 
-    spec before = names
+    spec before = lets
     definition = definitions[at]
-    value = measurement.value_of_name(definition.figures, names) catch mistake {
+    value = measurement.value_of_name(definition.figures, lets) catch mistake {
       fail Problem { place: definition.place, message: mistake.message() }
     }
 
     chains[definition.name.key] = longest_chain(definition, chains)
-    names[definition.name.key] = value
-    proof measurement.more_names_change_nothing(definition.figures, before, names)
-    prove every done in order[..step] { is_kept(definitions[done], names) } by {
-      measurement.more_names_change_nothing(definitions[done].figures, before, names)
+    lets[definition.name.key] = value
+    proof measurement.more_names_change_nothing(definition.figures, before, lets)
+    prove every done in order[..step] { is_kept(definitions[done], lets) } by {
+      measurement.more_names_change_nothing(definitions[done].figures, before, lets)
     }
   }
 
-  names
+  lets
 }
 
 // `chains` has this length for each name that the definition uses.

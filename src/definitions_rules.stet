@@ -2,9 +2,9 @@
 part of definitions
 
 // The name stands for just what its own figures come to.
-spec fn is_kept(definition: Definition, names: Names) -> Bool {
-  names.get(definition.name.key) is some(value)
-    and value.meaning() == meaning_of(definition.figures, names)
+spec fn is_kept(definition: Definition, lets: LetValues) -> Bool {
+  lets.get(definition.name.key) is some(value)
+    and value.meaning() == meaning_of(definition.figures, lets)
 }
 
 spec fn are_distinct(definitions: [Definition]) -> Bool {
@@ -56,28 +56,31 @@ spec fn factor_writes_out(long: Factor, short: Factor, definitions: [Definition]
 // is all that a row, a repeat or a threshold goes by, both to accept figures and to bill them.
 pub proof fn a_name_is_its_figures(long: [Factor], short: [Factor], definitions: [Definition]) {
   require writes_out(long, short, definitions)
-  claim if evaluate(definitions) returns names {
-    meaning_of(long, names) == meaning_of(short, names)
-  }
+  claim if evaluate(definitions) returns lets { meaning_of(long, lets) == meaning_of(short, lets) }
 
-  if evaluate(definitions) returns names { factors_mean_the_same(long, short, definitions, names) }
+  if evaluate(definitions) returns lets { factors_mean_the_same(long, short, definitions, lets) }
 }
 
-proof fn factors_mean_the_same(long: [Factor], short: [Factor], given: [Definition], names: Names) {
-  require writes_out(long, short, given), every definition in given { is_kept(definition, names) }
+proof fn factors_mean_the_same(
+  long: [Factor],
+  short: [Factor],
+  given: [Definition],
+  lets: LetValues,
+) {
+  require writes_out(long, short, given), every definition in given { is_kept(definition, lets) }
   decreases (pairs_in(long), 1)
-  claim meaning_of(long, names) == meaning_of(short, names)
+  claim meaning_of(long, lets) == meaning_of(short, lets)
 
-  prove every at in 0..long.size { long[at].meaning(names) == short[at].meaning(names) } by {
-    factor_means_the_same(long[at], short[at], given, names)
+  prove every at in 0..long.size { long[at].meaning(lets) == short[at].meaning(lets) } by {
+    factor_means_the_same(long[at], short[at], given, lets)
   }
 }
 
-proof fn factor_means_the_same(long: Factor, short: Factor, given: [Definition], names: Names) {
+proof fn factor_means_the_same(long: Factor, short: Factor, given: [Definition], lets: LetValues) {
   require factor_writes_out(long, short, given)
-  require every definition in given { is_kept(definition, names) }
+  require every definition in given { is_kept(definition, lets) }
   decreases (pairs_of(long), 0)
-  claim long.meaning(names) == short.meaning(names)
+  claim long.meaning(lets) == short.meaning(lets)
 
   :brackets(terms) = long else return
   match short {
@@ -85,19 +88,19 @@ proof fn factor_means_the_same(long: Factor, short: Factor, given: [Definition],
     :name(_) => {
       prove every definition in given {
         if writes_out(terms[0].factors, definition.figures, given) {
-          meaning_of(terms[0].factors, names) == meaning_of(definition.figures, names)
+          meaning_of(terms[0].factors, lets) == meaning_of(definition.figures, lets)
         }
       } by {
         if writes_out(terms[0].factors, definition.figures, given) {
-          factors_mean_the_same(terms[0].factors, definition.figures, given, names)
+          factors_mean_the_same(terms[0].factors, definition.figures, given, lets)
         }
       }
     }
     :brackets(short_terms) => {
       prove every at in 0..terms.size {
-        terms[at].meaning(names) == short_terms[at].meaning(names)
+        terms[at].meaning(lets) == short_terms[at].meaning(lets)
       } by {
-        factors_mean_the_same(terms[at].factors, short_terms[at].factors, given, names)
+        factors_mean_the_same(terms[at].factors, short_terms[at].factors, given, lets)
       }
     }
   }

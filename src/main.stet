@@ -102,9 +102,9 @@ fn run(options: Options) -> Text {
   claim if succeeds {
     any read_sheets(files) returned sheets {
       identical(files, options.files[..])
-        and sheet.definitions(sheets) returns lets
-        and definitions.evaluate(lets) returns names
-        and sheet.parse_all(sheets, names) returns takeoff
+        and sheet.definitions(sheets) returns given
+        and definitions.evaluate(given) returns lets
+        and sheet.parse_all(sheets, lets) returns takeoff
         and Catalog.of(takeoff.trades) returns catalog
         and bill.total(takeoff.entries, catalog) returns totalled
         and result == report.bill_table(totalled, catalog, options.workings)
@@ -112,8 +112,8 @@ fn run(options: Options) -> Text {
   }
 
   sheets = read_sheets(options.files)
-  names = definitions.evaluate(sheet.definitions(sheets))
-  takeoff = sheet.parse_all(sheets, names)
+  lets = definitions.evaluate(sheet.definitions(sheets))
+  takeoff = sheet.parse_all(sheets, lets)
   catalog = Catalog.of(takeoff.trades)
   totalled = bill.total(takeoff.entries, catalog)
   for warning in report.warnings(totalled, catalog) { Log.line("{system.unquoted_line(warning)}") }

@@ -25,8 +25,8 @@ pub type Value {
   claim @has_count or not @has_multiplier
   claim if @is_lone_figure { @has_count == (@size.kind is :count) }
 
-// What each name stands for, by its key.
-pub type Names = Map<Text, Value>
+// The value that each `let` line gives, by its name's key.
+pub type LetValues = Map<Text, Value>
 
 // A term of a sum, once it's been worked out.
 data Addend { is_taken_away: Bool, value: Value }
@@ -88,46 +88,46 @@ pub fn Mistake.message(self) -> Text {
   }
 }
 
-pub fn parse(text: Str, names: Names = Names()) -> Measurement {
+pub fn parse(text: Str, lets: LetValues = LetValues()) -> Measurement {
   claim if succeeds {
-    parse_factors(text) returns factors and result.has_meaning(meaning_of(factors, names))
+    parse_factors(text) returns factors and result.has_meaning(meaning_of(factors, lets))
   }
 
-  claim if parse_factors(text) returns factors { succeeds == meaning_of(factors, names).is_sound }
+  claim if parse_factors(text) returns factors { succeeds == meaning_of(factors, lets).is_sound }
   claim if succeeds and result.size.kind is :count { result.size.ticks.value() == 1 }
 
-  Value { times, size, .. } = take Value.of(parse_factors(text), names)
+  Value { times, size, .. } = take Value.of(parse_factors(text), lets)
   Measurement { times, size }
 }
 
 // The figures of a deduction. Twenty small vents mustn't be summed into one large hole.
-pub fn parse_opening(text: Str, names: Names = Names()) -> Measurement {
+pub fn parse_opening(text: Str, lets: LetValues = LetValues()) -> Measurement {
   claim if succeeds {
-    parse(text, names) returns measurement and result == measurement
+    parse(text, lets) returns measurement and result == measurement
   }
 
   claim if parse_factors(text) returns factors {
-    meaning = meaning_of(factors, names)
+    meaning = meaning_of(factors, lets)
     succeeds == (meaning.is_sound and not meaning.has_multiplied_size)
   }
 
-  value = Value.of(parse_factors(text), names)
+  value = Value.of(parse_factors(text), lets)
   if value.has_multiplied_size { fail Mistake.multiplier_in_opening }
 
   Measurement { times: take value.times, size: take value.size }
 }
 
 // A threshold is the size of one opening, which takes no multiplier, or else a count of zero.
-pub fn parse_threshold(text: Str, names: Names = Names()) -> Quantity {
+pub fn parse_threshold(text: Str, lets: LetValues = LetValues()) -> Quantity {
   // Figures that can be read are accepted just if they're dimensions that make a size, or one zero.
   claim if parse_factors(text) returns factors {
-    meaning = meaning_of(factors, names)
+    meaning = meaning_of(factors, lets)
     succeeds == (meaning.is_sound and (not meaning.has_count or meaning.is_lone_zero()))
   }
 
-  claim if succeeds { is_written_size(result, text, names) }
+  claim if succeeds { is_written_size(result, text, lets) }
 
-  values = values_of(parse_factors(text), names)
+  values = values_of(parse_factors(text), lets)
   spec meanings = values.map(value => value.meaning())
   prove if values.size == 1 { product_of(meanings) == meanings[0] }
   if values is [only] and only.is_lone_figure and only.times.is_zero() {
@@ -144,12 +144,12 @@ pub fn parse_threshold(text: Str, names: Names = Names()) -> Quantity {
 const max_multiplier_of_name: u64 = 999_999_999_999_999_999
 
 // What the figures of a `let` come to.
-pub fn value_of_name(factors: Factors, names: Names) -> Value {
-  spec meaning = meaning_of(factors, names)
+pub fn value_of_name(factors: Factors, lets: LetValues) -> Value {
+  spec meaning = meaning_of(factors, lets)
   claim succeeds == (meaning.is_sound and meaning.times < 1_000_000_000_000_000_000)
   claim if succeeds { result.meaning() == meaning }
 
-  value = Value.of(factors, names)
+  value = Value.of(factors, lets)
   if value.times.compare(Nat.from_u64(max_multiplier_of_name)) > 0 {
     fail Mistake.multiplier_too_large
   }
@@ -157,48 +157,48 @@ pub fn value_of_name(factors: Factors, names: Names) -> Value {
   value
 }
 
-fn Value.of(factors: Factors, names: Names) -> Value {
-  claim succeeds == meaning_of(factors, names).is_sound
-  claim if succeeds { result.meaning() == meaning_of(factors, names) }
+fn Value.of(factors: Factors, lets: LetValues) -> Value {
+  claim succeeds == meaning_of(factors, lets).is_sound
+  claim if succeeds { result.meaning() == meaning_of(factors, lets) }
 
-  Value.product(values_of(factors, names))
+  Value.product(values_of(factors, lets))
 }
 
-fn values_of(factors: [Factor], names: Names) -> List<Value> {
-  claim succeeds == every factor in factors { factor.meaning(names).is_sound }
+fn values_of(factors: [Factor], lets: LetValues) -> List<Value> {
+  claim succeeds == every factor in factors { factor.meaning(lets).is_sound }
   claim if succeeds {
-    result.map(value => value.meaning()) == factors.map(factor => factor.meaning(names))
+    result.map(value => value.meaning()) == factors.map(factor => factor.meaning(lets))
   }
 
-  factors.map(factor => Value.of_factor(factor, names))
+  factors.map(factor => Value.of_factor(factor, lets))
 }
 
-fn Value.of_factor(factor: Factor, names: Names) -> Value {
-  claim succeeds == factor.meaning(names).is_sound
-  claim if succeeds { result.meaning() == factor.meaning(names) }
+fn Value.of_factor(factor: Factor, lets: LetValues) -> Value {
+  claim succeeds == factor.meaning(lets).is_sound
+  claim if succeeds { result.meaning() == factor.meaning(lets) }
 
   match factor {
     :figure(figure) => Value.of_figure(figure)
-    :name(name) => names.get(name.key) else fail Mistake.unknown_name(name.text)
-    :brackets(terms) => Value.of_brackets(terms, names)
+    :name(name) => lets.get(name.key) else fail Mistake.unknown_name(name.text)
+    :brackets(terms) => Value.of_brackets(terms, lets)
   }
 }
 
-fn Value.of_brackets(terms: [Term], names: Names) -> Value {
-  spec whole = brackets_of(terms.map(term => term.meaning(names)))
+fn Value.of_brackets(terms: [Term], lets: LetValues) -> Value {
+  spec whole = brackets_of(terms.map(term => term.meaning(lets)))
   claim succeeds == whole.is_sound
   claim if succeeds { result.meaning() == whole }
 
-  if terms is [only] and not only.is_taken_away { return Value.of(only.factors, names) }
+  if terms is [only] and not only.is_taken_away { return Value.of(only.factors, lets) }
 
-  Value.sum(terms.map(term => Addend.of(term, names)))
+  Value.sum(terms.map(term => Addend.of(term, lets)))
 }
 
-fn Addend.of(term: Term, names: Names) -> Addend {
-  claim succeeds == term.meaning(names).meaning.is_sound
-  claim if succeeds { result.meaning() == term.meaning(names) }
+fn Addend.of(term: Term, lets: LetValues) -> Addend {
+  claim succeeds == term.meaning(lets).meaning.is_sound
+  claim if succeeds { result.meaning() == term.meaning(lets) }
 
-  Addend { is_taken_away: term.is_taken_away, value: Value.of(term.factors, names) }
+  Addend { is_taken_away: term.is_taken_away, value: Value.of(term.factors, lets) }
 }
 
 // A count never makes the thing itself any larger.

@@ -182,8 +182,8 @@ test "any other count in an opening's sum is refused, however deep it is" {
   expect parse_opening(text) fails :multiplier_in_opening
 }
 
-fn named(figures: Str) -> Names {
-  Map.of_pairs([("a", Value.of(parse_factors(figures), Names()))])
+fn named(figures: Str) -> LetValues {
+  Map.of_pairs([("a", Value.of(parse_factors(figures), LetValues()))])
 }
 
 test "a name stands for its figures, and its multiplier stays a multiplier" {
@@ -206,10 +206,10 @@ test "a name doesn't hide a count from an opening or a threshold" {
 }
 
 test "mistakes in using a name are refused" {
-  names = named("4")
-  expect parse("2 x [B x 2]", names) fails :unknown_name("B x 2")
-  expect parse(each("[]", "[ ]"), names) fails :missing_name
-  expect parse(each("[A", "[A]]", "[[A]]", "([A)]", "(4]"), names) fails :unpaired_bracket
-  expect parse(each("2 [A]", "[A] m", "[A][A]", "[A](2)"), names) fails :missing_times_sign(_)
-  expect parse("([A]-[A])", names) fails :unspaced_minus
+  lets = named("4")
+  expect parse("2 x [B x 2]", lets) fails :unknown_name("B x 2")
+  expect parse(each("[]", "[ ]"), lets) fails :missing_name
+  expect parse(each("[A", "[A]]", "[[A]]", "([A)]", "(4]"), lets) fails :unpaired_bracket
+  expect parse(each("2 [A]", "[A] m", "[A][A]", "[A](2)"), lets) fails :missing_times_sign(_)
+  expect parse("([A]-[A])", lets) fails :unspaced_minus
 }

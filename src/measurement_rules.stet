@@ -15,15 +15,15 @@ pub spec data Meaning {
   is_lone_figure: Bool,
 }
 
-pub spec fn meaning_of(factors: [Factor], names: Names) -> Meaning {
-  product_of(factors.map(factor => factor.meaning(names)))
+pub spec fn meaning_of(factors: [Factor], lets: LetValues) -> Meaning {
+  product_of(factors.map(factor => factor.meaning(lets)))
 }
 
-pub spec fn Factor.meaning(self, names: Names) -> Meaning {
+pub spec fn Factor.meaning(self, lets: LetValues) -> Meaning {
   match self {
     :figure(figure) => figure_meaning(figure)
-    :name(name) => if names.get(name.key) is some(value) { value.meaning() } else { nonsense() }
-    :brackets(terms) => brackets_of(terms.map(term => term.meaning(names)))
+    :name(name) => if lets.get(name.key) is some(value) { value.meaning() } else { nonsense() }
+    :brackets(terms) => brackets_of(terms.map(term => term.meaning(lets)))
   }
 }
 
@@ -31,8 +31,8 @@ spec fn nonsense() -> Meaning { Meaning { ..product_of([]), is_sound: false } }
 
 pub spec data Signed { is_taken_away: Bool, meaning: Meaning }
 
-pub spec fn Term.meaning(self, names: Names) -> Signed {
-  Signed { is_taken_away: @is_taken_away, meaning: meaning_of(@factors, names) }
+pub spec fn Term.meaning(self, lets: LetValues) -> Signed {
+  Signed { is_taken_away: @is_taken_away, meaning: meaning_of(@factors, lets) }
 }
 
 // Brackets with no + or - of their own change nothing.
@@ -126,10 +126,10 @@ spec fn Measurement.has_meaning(self, meaning: Meaning) -> Bool {
 
 // The size is just what the text's figures give, and no multiplier is among them. The only count is
 // a zero that's written alone.
-pub spec fn is_written_size(size: Quantity, text: Str, names: Names) -> Bool {
+pub spec fn is_written_size(size: Quantity, text: Str, lets: LetValues) -> Bool {
   opaque
   parse_factors(text) returns factors and {
-    meaning = meaning_of(factors, names)
+    meaning = meaning_of(factors, lets)
     if size.kind is :count {
       meaning.is_lone_zero() and size.ticks.value() == 0
     } else {
@@ -142,48 +142,48 @@ pub spec fn is_written_size(size: Quantity, text: Str, names: Names) -> Bool {
 }
 
 // Figures that can be worked out mean the same once more names have been given.
-pub proof fn more_names_change_nothing(factors: [Factor], names: Names, more: Names) {
-  require meaning_of(factors, names).is_sound
-  require every key, value in names { more.get(key) == value }
-  claim meaning_of(factors, more) == meaning_of(factors, names)
+pub proof fn more_names_change_nothing(factors: [Factor], lets: LetValues, more: LetValues) {
+  require meaning_of(factors, lets).is_sound
+  require every key, value in lets { more.get(key) == value }
+  claim meaning_of(factors, more) == meaning_of(factors, lets)
 
-  prove every factor in factors { factor.meaning(more) == factor.meaning(names) } by {
-    more_names_change_no_factor(factor, names, more)
+  prove every factor in factors { factor.meaning(more) == factor.meaning(lets) } by {
+    more_names_change_no_factor(factor, lets, more)
   }
 }
 
-proof fn more_names_change_no_factor(factor: Factor, names: Names, more: Names) {
-  require factor.meaning(names).is_sound
-  require every key, value in names { more.get(key) == value }
-  claim factor.meaning(more) == factor.meaning(names)
+proof fn more_names_change_no_factor(factor: Factor, lets: LetValues, more: LetValues) {
+  require factor.meaning(lets).is_sound
+  require every key, value in lets { more.get(key) == value }
+  claim factor.meaning(more) == factor.meaning(lets)
 
   if factor is :brackets(terms) {
-    prove every term in terms { term.meaning(more) == term.meaning(names) } by {
-      more_names_change_nothing(term.factors, names, more)
+    prove every term in terms { term.meaning(more) == term.meaning(lets) } by {
+      more_names_change_nothing(term.factors, lets, more)
     }
   }
 }
 
 // The size that figures would have if every count, and every term that's taken away, were struck
 // out. A name is taken at its size, so to see inside one, write it out.
-spec fn struck_out(factors: [Factor], names: Names) -> Int {
-  product(factors.map(factor => factor.struck_out(names)))
+spec fn struck_out(factors: [Factor], lets: LetValues) -> Int {
+  product(factors.map(factor => factor.struck_out(lets)))
 }
 
-spec fn Factor.struck_out(self, names: Names) -> Int {
-  if @meaning(names).dimensions == 0 { return 1 }
-  :brackets(terms) = self else return @meaning(names).size
-  terms.sum(term => if term.is_taken_away { 0 } else { struck_out(term.factors, names) })
+spec fn Factor.struck_out(self, lets: LetValues) -> Int {
+  if @meaning(lets).dimensions == 0 { return 1 }
+  :brackets(terms) = self else return @meaning(lets).size
+  terms.sum(term => if term.is_taken_away { 0 } else { struck_out(term.factors, lets) })
 }
 
 // No count ever makes an opening larger, wherever it's written: not even one that's taken away
 // twice.
-pub proof fn counts_never_enlarge_an_opening(text: Str, names: Names) {
-  claim if parse_opening(text, names) returns opening {
-    parse_factors(text) returns factors and opening.size.ticks.value() <= struck_out(factors, names)
+pub proof fn counts_never_enlarge_an_opening(text: Str, lets: LetValues) {
+  claim if parse_opening(text, lets) returns opening {
+    parse_factors(text) returns factors and opening.size.ticks.value() <= struck_out(factors, lets)
   }
 
-  if parse_factors(text) returns factors { factors_stay_within(factors, names) }
+  if parse_factors(text) returns factors { factors_stay_within(factors, lets) }
 }
 
 spec fn Meaning.stays_within(self, limit: Int) -> Bool {
@@ -197,37 +197,35 @@ spec fn Meaning.stays_within(self, limit: Int) -> Bool {
   }
 }
 
-proof fn factors_stay_within(factors: [Factor], names: Names) {
-  claim meaning_of(factors, names).stays_within(struck_out(factors, names))
+proof fn factors_stay_within(factors: [Factor], lets: LetValues) {
+  claim meaning_of(factors, lets).stays_within(struck_out(factors, lets))
 
-  prove every factor in factors {
-    factor.meaning(names).stays_within(factor.struck_out(names))
-  } by {
-    factor_stays_within(factor, names)
+  prove every factor in factors { factor.meaning(lets).stays_within(factor.struck_out(lets)) } by {
+    factor_stays_within(factor, lets)
   }
 
   product_stays_within(
-    factors.map(factor => factor.meaning(names)),
-    factors.map(factor => factor.struck_out(names)),
+    factors.map(factor => factor.meaning(lets)),
+    factors.map(factor => factor.struck_out(lets)),
   )
 }
 
-proof fn factor_stays_within(factor: Factor, names: Names) {
-  claim factor.meaning(names).stays_within(factor.struck_out(names))
+proof fn factor_stays_within(factor: Factor, lets: LetValues) {
+  claim factor.meaning(lets).stays_within(factor.struck_out(lets))
 
   :brackets(terms) = factor else return
   prove every term in terms {
-    meaning_of(term.factors, names).stays_within(struck_out(term.factors, names))
+    meaning_of(term.factors, lets).stays_within(struck_out(term.factors, lets))
   } by {
-    factors_stay_within(term.factors, names)
+    factors_stay_within(term.factors, lets)
   }
 
-  spec signed = terms.map(term => term.meaning(names))
+  spec signed = terms.map(term => term.meaning(lets))
   spec whole = sum_of(signed)
   if whole.is_sound and whole.dimensions == 1 and not whole.has_multiplied_size {
     prove every term in terms {
-      term.meaning(names).amount()
-        <= if term.is_taken_away { 0 } else { struck_out(term.factors, names) }
+      term.meaning(lets).amount()
+        <= if term.is_taken_away { 0 } else { struck_out(term.factors, lets) }
     }
   }
 }

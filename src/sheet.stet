@@ -12,7 +12,7 @@ part sheet_rules
 
 import big { Nat }
 import unicode
-import ./measurement { Factors, Measurement, Names }
+import ./measurement { Factors, Measurement, LetValues }
 import ./name { Name }
 import ./quantity { Quantity, Unit }
 
@@ -93,7 +93,7 @@ pub fn definitions(sheets: [List<Line>]) -> List<Definition> {
 }
 
 // Reads the sheets as one. Each is parsed alone, so a group or a trade can't run on into the next.
-pub fn parse_all(sheets: [List<Line>], names: Names) -> Takeoff {
+pub fn parse_all(sheets: [List<Line>], lets: LetValues) -> Takeoff {
   // Each sheet is parsed once, and all of its rows and declarations are kept.
   claim if succeeds {
     parse.calls.size == sheets.size
@@ -104,14 +104,14 @@ pub fn parse_all(sheets: [List<Line>], names: Names) -> Takeoff {
   claim if succeeds { parse never failed }
   claim before parse(lines, given) {
     at = parse.calls.size
-    at < sheets.size and lines == sheets[at] and identical(given, names)
+    at < sheets.size and lines == sheets[at] and identical(given, lets)
   }
 
   var combined = Takeoff {}
   for at, lines in sheets {
     invariant parse.calls.size == at
 
-    Takeoff { trades, entries } = take parse(lines, names)
+    Takeoff { trades, entries } = take parse(lines, lets)
     combined.trades.append(trades)
     combined.entries.append(entries)
   }
@@ -119,31 +119,31 @@ pub fn parse_all(sheets: [List<Line>], names: Names) -> Takeoff {
   combined
 }
 
-fn parse(lines: [Line], names: Names) -> Takeoff {
+fn parse(lines: [Line], lets: LetValues) -> Takeoff {
   // A line that can't be understood, or is out of place, is never skipped. Nothing else is refused.
-  claim succeeds == is_well_formed(lines, names)
+  claim succeeds == is_well_formed(lines, lets)
 
   // Each row is there once, in order, inside exactly the `repeat` lines that enclose it.
   claim if succeeds {
-    outline_of(result.entries) == lines.flat_map(line => line.outline(names))
+    outline_of(result.entries) == lines.flat_map(line => line.outline(lets))
   }
 
   // So its multipliers are those of the `repeat` lines above it that haven't yet ended.
   claim if succeeds {
-    rows_of(result.entries, 1) == read_down(lines.flat_map(line => line.outline(names)), [])
+    rows_of(result.entries, 1) == read_down(lines.flat_map(line => line.outline(lets)), [])
   }
 
   // Each item and threshold is there once, and belongs to the nearest trade above it.
-  claim if succeeds { result.declares_as(lines, names) }
+  claim if succeeds { result.declares_as(lines, lets) }
 
   var parser = Parser {}
   for at, line in lines {
-    invariant parser.outline() == lines[..at].flat_map(done => done.outline(names))
-    invariant parser.takeoff.declares_as(lines[..at], names)
+    invariant parser.outline() == lines[..at].flat_map(done => done.outline(lets))
+    invariant parser.takeoff.declares_as(lines[..at], lets)
     invariant parser.open_groups.size == depth_after(lines[..at]) <= max_nesting
     invariant (parser.takeoff.trades.size > 0) == has_trade(lines[..at])
 
-    parser.read_line(line, names)
+    parser.read_line(line, lets)
   }
 
   if parser.open_groups.last() is some(group) {
@@ -154,17 +154,17 @@ fn parse(lines: [Line], names: Names) -> Takeoff {
   parser.takeoff
 }
 
-fn Parser.read_line(edit self, line: Line, names: Names) {
-  claim if succeeds { @outline() == (old self).outline() + line.outline(names) }
+fn Parser.read_line(edit self, line: Line, lets: LetValues) {
+  claim if succeeds { @outline() == (old self).outline() + line.outline(lets) }
   claim if succeeds {
     every of_items: Bool {
       @takeoff.declarations(of_items)
-        == (old @takeoff).declarations(of_items) + line.declarations(of_items, names)
+        == (old @takeoff).declarations(of_items) + line.declarations(of_items, lets)
     }
   }
 
   claim if old @open_groups.size <= max_nesting {
-    succeeds == line.may_follow(old @open_groups.size, old @takeoff.trades.size > 0, names)
+    succeeds == line.may_follow(old @open_groups.size, old @takeoff.trades.size > 0, lets)
   }
 
   match line.keyword {
@@ -176,20 +176,20 @@ fn Parser.read_line(edit self, line: Line, names: Names) {
     "threshold" => {
       edit trade =
         @takeoff.trades.last() else fail line.problem("a threshold needs a trade above it")
-      trade.thresholds.push(line.threshold(names))
+      trade.thresholds.push(line.threshold(lets))
       prove @takeoff.declarations(of_items: true) == (old @takeoff).declarations(of_items: true)
       prove @takeoff.declarations(of_items: false)
-        == (old @takeoff).declarations(of_items: false) + line.declarations(of_items: false, names)
+        == (old @takeoff).declarations(of_items: false) + line.declarations(of_items: false, lets)
     }
     "let" => {}  // This was read beforehand, by `definitions`.
-    "add" => @add_entry(:row(line.row(:add, names)))
-    "deduct" => @add_entry(:row(line.row(:deduct, names)))
+    "add" => @add_entry(:row(line.row(:add, lets)))
+    "deduct" => @add_entry(:row(line.row(:deduct, lets)))
     "repeat" => {
       if @open_groups.size == max_nesting {
         fail line.problem("repeats can be nested at most {max_nesting} deep")
       }
 
-      @open_groups.push(line.group(names))
+      @open_groups.push(line.group(lets))
     }
     "end" => {
       if not line.rest.is_empty() { fail line.problem("only a comment may follow 'end'") }
@@ -261,12 +261,12 @@ fn Line.name_and_value(self, example: Str) -> (Name, Str) {
   (@name(name), value.trim())
 }
 
-fn Line.measurement(self, text: Str, names: Names) -> Measurement {
-  measurement.parse(text, names) catch mistake { fail @problem(mistake.message()) }
+fn Line.measurement(self, text: Str, lets: LetValues) -> Measurement {
+  measurement.parse(text, lets) catch mistake { fail @problem(mistake.message()) }
 }
 
-fn Line.opening(self, text: Str, names: Names) -> Measurement {
-  measurement.parse_opening(text, names) catch mistake { fail @problem(mistake.message()) }
+fn Line.opening(self, text: Str, lets: LetValues) -> Measurement {
+  measurement.parse_opening(text, lets) catch mistake { fail @problem(mistake.message()) }
 }
 
 fn Line.item(self) -> Item {
@@ -284,15 +284,13 @@ fn Line.item(self) -> Item {
   Item { place: @place, name, unit }
 }
 
-fn Line.threshold(self, names: Names) -> Threshold {
-  claim succeeds == (measurement.parse_threshold(@rest, names) returns _)
+fn Line.threshold(self, lets: LetValues) -> Threshold {
+  claim succeeds == (measurement.parse_threshold(@rest, lets) returns _)
   claim if succeeds {
-    measurement.is_written_size(result.size, @rest, names) and result.place == @place
+    measurement.is_written_size(result.size, @rest, lets) and result.place == @place
   }
 
-  size = measurement.parse_threshold(@rest, names) catch mistake {
-    fail @problem(mistake.message())
-  }
+  size = measurement.parse_threshold(@rest, lets) catch mistake { fail @problem(mistake.message()) }
 
   Threshold { place: @place, size }
 }
@@ -317,9 +315,9 @@ fn Line.definition(self) -> Definition {
   Definition { place: @place, name, figures }
 }
 
-fn Line.row(self, action: Action, names: Names) -> Row {
+fn Line.row(self, action: Action, lets: LetValues) -> Row {
   claim if succeeds {
-    @has_figures(Measurement { times: result.times, size: result.size }, names)
+    @has_figures(Measurement { times: result.times, size: result.size }, lets)
       and result.place == @place
       and result.action == action
       and @has_name(Name { text: result.item_list.text, key: result.item_list.key })
@@ -327,13 +325,13 @@ fn Line.row(self, action: Action, names: Names) -> Row {
 
   claim if succeeds and action is :deduct {
     @rest.cut_last(':').1 is some(written)
-      and measurement.parse_opening(written.trim(), names) returns _
+      and measurement.parse_opening(written.trim(), lets) returns _
   }
 
   (Name { text, key }, figures) = take @name_and_value("Wall plaster: 4.2 m x 2.7 m")
   Measurement { times, size } = match action {
-    :add => @measurement(figures, names)
-    :deduct => @opening(figures, names)
+    :add => @measurement(figures, lets)
+    :deduct => @opening(figures, lets)
   }
 
   Row { place: @place, action, item_list: ItemList { text, key }, times, size }
@@ -341,16 +339,16 @@ fn Line.row(self, action: Action, names: Names) -> Row {
 
 // A group's name is only there for the reader. It may have no colon, since a count that was taken
 // for part of it would never be missed.
-fn Line.group(self, names: Names) -> Group {
+fn Line.group(self, lets: LetValues) -> Group {
   // Nothing that's written after a colon is passed over: all of it goes into the count.
   claim if succeeds {
     @rest.cut(':').1 is some(written)
-      and measurement.parse(written.trim(), names) returns count
+      and measurement.parse(written.trim(), lets) returns count
       and count.times == result.times
   }
 
   claim if succeeds {
-    @has_figures(Measurement { times: result.times, size: Quantity.one() }, names)
+    @has_figures(Measurement { times: result.times, size: Quantity.one() }, lets)
       and result.place == @place
   }
 
@@ -359,7 +357,7 @@ fn Line.group(self, names: Names) -> Group {
   }
 
   (_, figures) = @name_and_value("Floors: 3")
-  Measurement { times, size } = @measurement(figures, names)
+  Measurement { times, size } = @measurement(figures, lets)
   if size.kind is not :count {
     fail @problem("a repeat takes a count, not {size.kind.noun}")
   }

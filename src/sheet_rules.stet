@@ -44,10 +44,10 @@ spec fn are_lines_of(lines: [Line], sheet_name: Str, written: [List<u8>]) -> Boo
 // lines, or off the entries, and only one nesting of the entries has a given outline.
 spec type Mark = row(Row) | open(Place, Nat) | close
 
-spec fn Line.outline(self, names: Names) -> [Mark] {
-  if @keyword == "add" and @row(:add, names) returns row { return [:row(row)] }
-  if @keyword == "deduct" and @row(:deduct, names) returns row { return [:row(row)] }
-  if @keyword == "repeat" and @group(names) returns group { return [:open(@place, group.times)] }
+spec fn Line.outline(self, lets: LetValues) -> [Mark] {
+  if @keyword == "add" and @row(:add, lets) returns row { return [:row(row)] }
+  if @keyword == "deduct" and @row(:deduct, lets) returns row { return [:row(row)] }
+  if @keyword == "repeat" and @group(lets) returns group { return [:open(@place, group.times)] }
   if @keyword == "end" { [:close] } else { [] }
 }
 
@@ -120,10 +120,10 @@ proof fn entries_read_down(entries: [Entry], open: [Int], rest: [Mark]) {
 // The trades in order, each followed by its items, or else by its thresholds.
 spec type Declaration = trade(Name) | item(Item) | threshold(Threshold)
 
-spec fn Line.declarations(self, of_items: Bool, names: Names) -> [Declaration] {
+spec fn Line.declarations(self, of_items: Bool, lets: LetValues) -> [Declaration] {
   if @keyword == "trade" and @name(@rest) returns name { return [:trade(name)] }
   if of_items and @keyword == "item" and @item() returns item { return [:item(item)] }
-  if not of_items and @keyword == "threshold" and @threshold(names) returns threshold {
+  if not of_items and @keyword == "threshold" and @threshold(lets) returns threshold {
     return [:threshold(threshold)]
   }
 
@@ -143,10 +143,10 @@ spec fn Takeoff.declarations(self, of_items: Bool) -> [Declaration] {
   @trades.flat_map(trade => trade.declarations(of_items))
 }
 
-spec fn Takeoff.declares_as(self, lines: [Line], names: Names) -> Bool {
-  @declarations(of_items: true) == lines.flat_map(line => line.declarations(of_items: true, names))
+spec fn Takeoff.declares_as(self, lines: [Line], lets: LetValues) -> Bool {
+  @declarations(of_items: true) == lines.flat_map(line => line.declarations(of_items: true, lets))
     and @declarations(of_items: false)
-      == lines.flat_map(line => line.declarations(of_items: false, names))
+      == lines.flat_map(line => line.declarations(of_items: false, lets))
 }
 
 spec fn Line.definitions(self) -> [Definition] {
@@ -161,15 +161,15 @@ spec fn definitions_in(lines: [Line]) -> [Definition] { lines.flat_map(line => l
 
 // The line begins with a keyword, and the rest of it can be read as that keyword's. A `let` has
 // been through `definitions`, which stops the bill if it can't be read.
-spec fn Line.is_understood(self, names: Names) -> Bool {
+spec fn Line.is_understood(self, lets: LetValues) -> Bool {
   match @keyword {
     "trade" => @name(@rest) returns _
     "item" => @item() returns _
-    "threshold" => @threshold(names) returns _
+    "threshold" => @threshold(lets) returns _
     "let" => true
-    "add" => @row(:add, names) returns _
-    "deduct" => @row(:deduct, names) returns _
-    "repeat" => @group(names) returns _
+    "add" => @row(:add, lets) returns _
+    "deduct" => @row(:deduct, lets) returns _
+    "repeat" => @group(lets) returns _
     "end" => @rest.is_empty()
     else => false
   }
@@ -184,8 +184,8 @@ spec fn has_trade(lines: [Line]) -> Bool {
   any line in lines { line.keyword == "trade" }
 }
 
-spec fn Line.may_follow(self, depth: Int, is_in_trade: Bool, names: Names) -> Bool {
-  @is_understood(names) and match @keyword {
+spec fn Line.may_follow(self, depth: Int, is_in_trade: Bool, lets: LetValues) -> Bool {
+  @is_understood(lets) and match @keyword {
     "item" | "threshold" => is_in_trade
     "repeat" => depth < 100
     "end" => depth > 0
@@ -193,13 +193,13 @@ spec fn Line.may_follow(self, depth: Int, is_in_trade: Bool, names: Names) -> Bo
   }
 }
 
-spec fn is_in_place(lines: [Line], at: Int, names: Names) -> Bool {
+spec fn is_in_place(lines: [Line], at: Int, lets: LetValues) -> Bool {
   0 <= at < lines.size
-    and lines[at].may_follow(depth_after(lines[..at]), has_trade(lines[..at]), names)
+    and lines[at].may_follow(depth_after(lines[..at]), has_trade(lines[..at]), lets)
 }
 
-spec fn is_well_formed(lines: [Line], names: Names) -> Bool {
-  every at in 0..lines.size { is_in_place(lines, at, names) } and depth_after(lines) == 0
+spec fn is_well_formed(lines: [Line], lets: LetValues) -> Bool {
+  every at in 0..lines.size { is_in_place(lines, at, lets) } and depth_after(lines) == 0
 }
 
 // The name is what stands before the line's last colon.
@@ -208,8 +208,8 @@ spec fn Line.has_name(self, name: Name) -> Bool {
 }
 
 // The figures are what stands after it.
-spec fn Line.has_figures(self, figures: Measurement, names: Names) -> Bool {
+spec fn Line.has_figures(self, figures: Measurement, lets: LetValues) -> Bool {
   @rest.cut_last(':').1 is some(written)
-    and measurement.parse(written.trim(), names) returns parsed
+    and measurement.parse(written.trim(), lets) returns parsed
     and parsed == figures
 }
