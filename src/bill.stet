@@ -4,7 +4,8 @@ part bill_rules
 import big { Integer, Nat }
 import ./catalog { Catalog, Listing }
 import ./item_list { items_of }
-import ./sheet { Entry, Item, Place, Problem, Row, Threshold, Trade, rows_of }
+import ./problem { Place, Problem }
+import ./takeoff { Entry, Item, Row, Threshold, Trade, rows_of }
 
 // Each measured item's exact total, in ticks, by the key of its name.
 pub type Totals = Map<Text, Integer>

@@ -3,8 +3,9 @@
 part catalog_rules
 
 import ./key_sizes { KeySizes }
+import ./problem { Place, Problem }
 import ./quantity { Kind }
-import ./sheet { Item, Place, Problem, Threshold, Trade }
+import ./takeoff { Item, Threshold, Trade }
 
 // `trade` is the key of the trade's name.
 pub data Listing { trade: Text, item: Item }

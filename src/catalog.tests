@@ -1,5 +1,5 @@
 import ./helpers { read_sheet }
-import ./sheet { Place }
+import ./problem { Place }
 
 fn catalog_of(text: Str) -> Catalog { Catalog.of(read_sheet("s", text).trades) }
 

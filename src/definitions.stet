@@ -2,7 +2,8 @@
 part definitions_rules
 
 import ./measurement { Factor, LetValues, meaning_of }
-import ./sheet { Definition, Problem }
+import ./problem { Problem }
+import ./sheet { Definition }
 
 // The most names that may be built one on another, counting both ends.
 const max_chain = 100

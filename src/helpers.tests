@@ -1,7 +1,8 @@
 // Helpers for the tests of single modules.
 import ./definitions
 import ./quantity { Quantity, Unit }
-import ./sheet { Row, Takeoff }
+import ./sheet
+import ./takeoff { Row, Takeoff }
 
 // Reads one sheet, as the command would if it were given no others.
 pub fn read_sheet(name: Str, contents: [u8]) -> Takeoff {

@@ -3,7 +3,8 @@
 part item_list_rules
 
 import ./catalog { Catalog }
-import ./sheet { ItemList, Problem, Row }
+import ./problem { Problem }
+import ./takeoff { ItemList, Row }
 
 // An ampersand that's within a word, as in "T&G", joins nothing. A list is searched with one more
 // joint at its end, so that every item has one after it.

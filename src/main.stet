@@ -5,8 +5,9 @@ import system
 import ./bill
 import ./catalog { Catalog }
 import ./definitions
+import ./problem { Problem }
 import ./report
-import ./sheet { Line, Problem }
+import ./sheet { Line }
 
 // Totals takeoff sheets into a bill of quantities. With no SHEET, it reads standard input.
 data Options {

@@ -6,7 +6,7 @@ import unicode
 import ./bill { Bill, Totals, Working }
 import ./catalog { Catalog, Listing }
 import ./quantity { Unit }
-import ./sheet { Item }
+import ./takeoff { Item }
 
 // A line of the bill, before it's put into words.
 type BillLine = blank | heading(Text) | total(read Item, read Integer) | working(read Working, Unit)

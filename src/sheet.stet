@@ -12,56 +12,16 @@ part sheet_rules
 
 import big { Nat }
 import unicode
-import ./measurement { Factors, Measurement, LetValues }
+import ./measurement { Factors, LetValues, Measurement }
 import ./name { Name }
+import ./problem { Place, Problem }
 import ./quantity { Quantity, Unit }
-
-// A line of a sheet, counted from 1.
-pub data Place { sheet: Text, line: Int }
-
-pub fn Place.text(self) -> Text { "{@sheet}:{@line}" }
-
-// What stops the bill.
-pub data Problem { place: Place, message: Text }
-
-pub fn Problem.text(self) -> Text { "{@place.text()}: {@message}" }
-
-pub data Item { place: Place, name: Name, unit: Unit }
-
-pub type Threshold { pub readonly place: Place, pub readonly size: Quantity }
-  // A counted opening is one thing, so it could never be over any other count.
-  claim if @size.kind is :count { @size.ticks.value() == 0 }
-
-pub data Trade { name: Name, items: List<Item> = [], thresholds: List<Threshold> = [] }
+import ./takeoff {
+  Action, Entry, Group, Item, ItemList, Repeated, Row, Takeoff, Threshold, Trade, rows_of,
+}
 
 // A `let` line. Its figures aren't worked out until those of all the sheets have been read.
 pub data Definition { place: Place, name: Name, figures: Factors }
-
-pub type Action = add | deduct
-
-// All that a row has before its colon: an item's name, or several that are joined by ampersands.
-// Its key is made as a name's is. Only item_list.stet can tell which items those are.
-pub data ItemList { text: Text, key: Text }
-
-// `size` is that of a single thing, and `times` is how many of them the row itself counts.
-pub type Row {
-  pub readonly place: Place,
-  pub readonly action: Action,
-  pub readonly item_list: ItemList,
-  pub readonly times: Nat,
-  pub readonly size: Quantity,
-}
-  // Counted things have no size of their own, so the whole count is in `times`.
-  claim if @size.kind is :count { @size.ticks.value() == 1 }
-
-pub fn Row.problem(self, message: Str) -> Problem { Problem { place: @place, message } }
-
-// `place` is the line that opens the group.
-pub data Group { place: Place, times: Nat, entries: List<Entry> = [] }
-pub type Entry = row(Row) | group(Group)
-
-// The declarations and rows of any number of sheets.
-pub data Takeoff { trades: List<Trade> = [], entries: List<Entry> = [] }
 
 // Groups are totalled by recursion, so a sheet mustn't be able to use up the stack.
 const max_nesting = 100
@@ -134,12 +94,12 @@ fn parse(lines: [Line], lets: LetValues) -> Takeoff {
   }
 
   // Each item and threshold is there once, and belongs to the nearest trade above it.
-  claim if succeeds { result.declares_as(lines, lets) }
+  claim if succeeds { are_declared_by(result.trades, lines, lets) }
 
   var parser = Parser {}
   for at, line in lines {
     invariant parser.outline() == lines[..at].flat_map(done => done.outline(lets))
-    invariant parser.takeoff.declares_as(lines[..at], lets)
+    invariant are_declared_by(parser.takeoff.trades, lines[..at], lets)
     invariant parser.open_groups.size == depth_after(lines[..at]) <= max_nesting
     invariant (parser.takeoff.trades.size > 0) == has_trade(lines[..at])
 
@@ -158,8 +118,8 @@ fn Parser.read_line(edit self, line: Line, lets: LetValues) {
   claim if succeeds { @outline() == (old self).outline() + line.outline(lets) }
   claim if succeeds {
     every of_items: Bool {
-      @takeoff.declarations(of_items)
-        == (old @takeoff).declarations(of_items) + line.declarations(of_items, lets)
+      declarations_of(@takeoff.trades, of_items)
+        == declarations_of(old @takeoff.trades, of_items) + line.declarations(of_items, lets)
     }
   }
 
@@ -177,9 +137,11 @@ fn Parser.read_line(edit self, line: Line, lets: LetValues) {
       edit trade =
         @takeoff.trades.last() else fail line.problem("a threshold needs a trade above it")
       trade.thresholds.push(line.threshold(lets))
-      prove @takeoff.declarations(of_items: true) == (old @takeoff).declarations(of_items: true)
-      prove @takeoff.declarations(of_items: false)
-        == (old @takeoff).declarations(of_items: false) + line.declarations(of_items: false, lets)
+      prove declarations_of(@takeoff.trades, of_items: true)
+        == declarations_of(old @takeoff.trades, of_items: true)
+      prove declarations_of(@takeoff.trades, of_items: false)
+        == declarations_of(old @takeoff.trades, of_items: false)
+          + line.declarations(of_items: false, lets)
     }
     "let" => {}  // This was read beforehand, by `definitions`.
     "add" => @add_entry(:row(line.row(:add, lets)))
@@ -204,7 +166,7 @@ fn Parser.read_line(edit self, line: Line, lets: LetValues) {
 }
 
 fn Parser.add_entry(edit self, take entry: Entry) {
-  claim @outline() == (old self).outline() + (old entry).outline()
+  claim @outline() == (old self).outline() + entry_outline(old entry)
 
   if edit @open_groups.last() is some(group) {
     group.entries.push(entry)
@@ -292,7 +254,7 @@ fn Line.threshold(self, lets: LetValues) -> Threshold {
 
   size = measurement.parse_threshold(@rest, lets) catch mistake { fail @problem(mistake.message()) }
 
-  Threshold { place: @place, size }
+  Threshold(@place, size)
 }
 
 const not_in_a_name = ascii_set(":[]")
@@ -334,7 +296,7 @@ fn Line.row(self, action: Action, lets: LetValues) -> Row {
     :deduct => @opening(figures, lets)
   }
 
-  Row { place: @place, action, item_list: ItemList { text, key }, times, size }
+  Row(@place, action, ItemList { text, key }, times, size)
 }
 
 // A group's name is only there for the reader. It may have no colon, since a count that was taken

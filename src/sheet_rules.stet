@@ -51,35 +51,23 @@ spec fn Line.outline(self, lets: LetValues) -> [Mark] {
   if @keyword == "end" { [:close] } else { [] }
 }
 
-spec fn Entry.outline(self) -> [Mark] {
-  match self {
+spec fn entry_outline(entry: Entry) -> [Mark] {
+  match entry {
     :row(row) => [:row(row)]
     :group(group) => [:open(group.place, group.times)]
-      + group.entries.flat_map(inner => inner.outline())
+      + group.entries.flat_map(inner => entry_outline(inner))
       + [:close]
   }
 }
 
-spec fn outline_of(entries: [Entry]) -> [Mark] { entries.flat_map(entry => entry.outline()) }
+spec fn outline_of(entries: [Entry]) -> [Mark] { entries.flat_map(entry => entry_outline(entry)) }
 
-spec fn Group.open_outline(self) -> [Mark] { [:open(@place, @times)] + outline_of(@entries) }
+spec fn open_outline(group: Group) -> [Mark] {
+  [:open(group.place, group.times)] + outline_of(group.entries)
+}
 
 spec fn Parser.outline(self) -> [Mark] {
-  outline_of(@takeoff.entries) + @open_groups.flat_map(group => group.open_outline())
-}
-
-// A row, with the product of the multipliers of the groups around it.
-pub spec data Repeated { row: Row, repeats: Int }
-
-pub spec fn Entry.rows(self, repeats: Int) -> [Repeated] {
-  match self {
-    :row(row) => [Repeated { row, repeats }]
-    :group(group) => group.entries.flat_map(inner => inner.rows(repeats * group.times.value()))
-  }
-}
-
-pub spec fn rows_of(entries: [Entry], repeats: Int) -> [Repeated] {
-  entries.flat_map(entry => entry.rows(repeats))
+  outline_of(@takeoff.entries) + @open_groups.flat_map(group => open_outline(group))
 }
 
 // Reads an outline from the top, as a person would, with no tree. `open` has the multipliers of the
@@ -98,7 +86,8 @@ spec fn product(numbers: [Int]) -> Int {
 }
 
 proof fn entry_reads_down(entry: Entry, open: [Int], rest: [Mark]) {
-  claim read_down(entry.outline() + rest, open) == entry.rows(product(open)) + read_down(rest, open)
+  claim read_down(entry_outline(entry) + rest, open)
+    == entry.rows(product(open)) + read_down(rest, open)
 
   if entry is :group(group) {
     inside = [group.times.value()] + open
@@ -113,7 +102,7 @@ proof fn entries_read_down(entries: [Entry], open: [Int], rest: [Mark]) {
   if entries.size > 0 {
     last = entries[entries.size - 1]
     entry_reads_down(last, open, rest)
-    entries_read_down(entries[..entries.size - 1], open, last.outline() + rest)
+    entries_read_down(entries[..entries.size - 1], open, entry_outline(last) + rest)
   }
 }
 
@@ -130,22 +119,23 @@ spec fn Line.declarations(self, of_items: Bool, lets: LetValues) -> [Declaration
   []
 }
 
-spec fn Trade.declarations(self, of_items: Bool) -> [Declaration] {
-  [Declaration.trade(@name)]
+spec fn trade_declarations(trade: Trade, of_items: Bool) -> [Declaration] {
+  [Declaration.trade(trade.name)]
     + if of_items {
-      @items.map(item => Declaration.item(item))
+      trade.items.map(item => Declaration.item(item))
     } else {
-      @thresholds.map(threshold => Declaration.threshold(threshold))
+      trade.thresholds.map(threshold => Declaration.threshold(threshold))
     }
 }
 
-spec fn Takeoff.declarations(self, of_items: Bool) -> [Declaration] {
-  @trades.flat_map(trade => trade.declarations(of_items))
+spec fn declarations_of(trades: [Trade], of_items: Bool) -> [Declaration] {
+  trades.flat_map(trade => trade_declarations(trade, of_items))
 }
 
-spec fn Takeoff.declares_as(self, lines: [Line], lets: LetValues) -> Bool {
-  @declarations(of_items: true) == lines.flat_map(line => line.declarations(of_items: true, lets))
-    and @declarations(of_items: false)
+spec fn are_declared_by(trades: [Trade], lines: [Line], lets: LetValues) -> Bool {
+  declarations_of(trades, of_items: true)
+      == lines.flat_map(line => line.declarations(of_items: true, lets))
+    and declarations_of(trades, of_items: false)
       == lines.flat_map(line => line.declarations(of_items: false, lets))
 }
 
