@@ -33,7 +33,7 @@ pub fn evaluate(definitions: [Definition]) -> LetValues {
     spec before = lets
     definition = definitions[at]
     value = measurement.value_of_name(definition.figures, lets) catch mistake {
-      fail Problem { place: definition.place, message: mistake.message() }
+      fail mistake.at(definition.place)
     }
 
     chains[definition.name.key] = longest_chain(definition, chains)

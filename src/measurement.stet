@@ -5,6 +5,7 @@ import big { Integer, Nat }
 import scan { Scanner }
 import unicode
 import ./name { Name }
+import ./problem { Place, Problem }
 import ./quantity { Kind, Quantity, Unit }
 
 // Counts are kept apart from dimensions, so that `size` is always the size of a single thing.
@@ -53,7 +54,9 @@ pub type Mistake =
   | multiplier_in_threshold
   | count_as_threshold
 
-pub fn Mistake.message(self) -> Text {
+pub fn Mistake.at(self, place: Place) -> Problem { Problem { place, message: @message() } }
+
+fn Mistake.message(self) -> Text {
   match self {
     :missing_number => "a number is missing"
     :bad_number(text) =>

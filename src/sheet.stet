@@ -12,7 +12,7 @@ part sheet_rules
 
 import big { Nat }
 import unicode
-import ./measurement { Factors, LetValues, Measurement }
+import ./measurement { Factors, LetValues, Measurement, Mistake }
 import ./name { Name }
 import ./problem { Place, Problem }
 import ./quantity { Quantity, Unit }
@@ -45,7 +45,9 @@ pub fn definitions(sheets: [List<Line>]) -> List<Definition> {
       invariant has_readable_lets(lines[..at])
       invariant found == before + definitions_in(lines[..at])
 
-      if line.keyword == "let" { found.push(line.definition()) }
+      if line.keyword != "let" { continue }
+      definition = line.definition() catch Mistake(mistake) { fail mistake.at(line.place) }
+      found.push(definition)
     }
   }
 
@@ -103,7 +105,7 @@ fn parse(lines: [Line], lets: LetValues) -> Takeoff {
     invariant parser.open_groups.size == depth_after(lines[..at]) <= max_nesting
     invariant (parser.takeoff.trades.size > 0) == has_trade(lines[..at])
 
-    parser.read_line(line, lets)
+    parser.read_line(line, lets) catch Mistake(mistake) { fail mistake.at(line.place) }
   }
 
   if parser.open_groups.last() is some(group) {
@@ -223,14 +225,6 @@ fn Line.name_and_value(self, example: Str) -> (Name, Str) {
   (@name(name), value.trim())
 }
 
-fn Line.measurement(self, text: Str, lets: LetValues) -> Measurement {
-  measurement.parse(text, lets) catch mistake { fail @problem(mistake.message()) }
-}
-
-fn Line.opening(self, text: Str, lets: LetValues) -> Measurement {
-  measurement.parse_opening(text, lets) catch mistake { fail @problem(mistake.message()) }
-}
-
 fn Line.item(self) -> Item {
   claim if succeeds {
     @rest.cut_last(':').1 is some(symbol)
@@ -240,8 +234,7 @@ fn Line.item(self) -> Item {
   }
 
   (name, symbol) = @name_and_value("Wall plaster: m2")
-  unit =
-    Unit.from_symbol(symbol) else fail @problem(measurement.Mistake.unknown_unit(symbol).message())
+  unit = Unit.from_symbol(symbol) else fail Mistake.unknown_unit(symbol)
 
   Item { place: @place, name, unit }
 }
@@ -252,9 +245,7 @@ fn Line.threshold(self, lets: LetValues) -> Threshold {
     measurement.is_written_size(result.size, @rest, lets) and result.place == @place
   }
 
-  size = measurement.parse_threshold(@rest, lets) catch mistake { fail @problem(mistake.message()) }
-
-  Threshold(@place, size)
+  Threshold(@place, measurement.parse_threshold(@rest, lets))
 }
 
 const not_in_a_name = ascii_set(":[]")
@@ -273,8 +264,7 @@ fn Line.definition(self) -> Definition {
     fail @problem("the name in a let may have no colon or square bracket")
   }
 
-  figures = measurement.parse_factors(written) catch mistake { fail @problem(mistake.message()) }
-  Definition { place: @place, name, figures }
+  Definition { place: @place, name, figures: measurement.parse_factors(written) }
 }
 
 fn Line.row(self, action: Action, lets: LetValues) -> Row {
@@ -292,8 +282,8 @@ fn Line.row(self, action: Action, lets: LetValues) -> Row {
 
   (Name { text, key }, figures) = take @name_and_value("Wall plaster: 4.2 m x 2.7 m")
   Measurement { times, size } = match action {
-    :add => @measurement(figures, lets)
-    :deduct => @opening(figures, lets)
+    :add => measurement.parse(figures, lets)
+    :deduct => measurement.parse_opening(figures, lets)
   }
 
   Row(@place, action, ItemList { text, key }, times, size)
@@ -319,7 +309,7 @@ fn Line.group(self, lets: LetValues) -> Group {
   }
 
   (_, figures) = @name_and_value("Floors: 3")
-  Measurement { times, size } = @measurement(figures, lets)
+  Measurement { times, size } = measurement.parse(figures, lets)
   if size.kind is not :count {
     fail @problem("a repeat takes a count, not {size.kind.noun}")
   }
