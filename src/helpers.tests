@@ -2,12 +2,19 @@
 import ./definitions
 import ./quantity { Quantity, Unit }
 import ./sheet
+import ./sheet_lines
 import ./takeoff { Row, Takeoff }
 
 // Reads one sheet, as the command would if it were given no others.
 pub fn read_sheet(name: Str, contents: [u8]) -> Takeoff {
-  sheets = [sheet.split_lines(name, contents)]
+  sheets = [sheet_lines.split(name, contents)]
   sheet.parse_all(sheets, definitions.evaluate(sheet.definitions(sheets)))
+}
+
+// Says what stopped a sheet from being read, if anything did.
+pub fn refusal(contents: [u8]) -> Text {
+  _ = read_sheet("s", contents) catch problem { return problem.text() }
+  "accepted"
 }
 
 pub fn only_row(takeoff: Takeoff) -> Row {

@@ -7,7 +7,8 @@ import ./catalog { Catalog }
 import ./definitions
 import ./problem { Problem }
 import ./report
-import ./sheet { Line }
+import ./sheet
+import ./sheet_lines { Line }
 
 // Totals takeoff sheets into a bill of quantities. With no SHEET, it reads standard input.
 data Options {
@@ -37,8 +38,8 @@ spec fn are_distinct(found: [(Int, Int)]) -> Bool {
 fn read_sheets(files: [cli.File]) -> List<List<Line>> {
   // There's one sheet for each file, and all of its lines are kept.
   claim if succeeds {
-    sheet.split_lines.calls.size == max(files.size, 1)
-      and result == sheet.split_lines.calls.map(call => call.result else [])
+    sheet_lines.split.calls.size == max(files.size, 1)
+      and result == sheet_lines.split.calls.map(call => call.result else [])
   }
 
   // No file is counted twice, and one look at each is enough to know that.
@@ -51,12 +52,12 @@ fn read_sheets(files: [cli.File]) -> List<List<Line>> {
     at < files.size and path == files[at].path()
   }
 
-  claim if succeeds { sheet.split_lines never failed }
-  claim before sheet.split_lines(name, contents) {
+  claim if succeeds { sheet_lines.split never failed }
+  claim before sheet_lines.split(name, contents) {
     if files.is_empty() {
       name == "stdin" and last io.read_stdin returned input and input == contents
     } else {
-      at = sheet.split_lines.calls.size
+      at = sheet_lines.split.calls.size
       at < files.size
         and name == files[at].text()
         and last io.read(path, _) returned held
@@ -65,15 +66,15 @@ fn read_sheets(files: [cli.File]) -> List<List<Line>> {
     }
   }
 
-  if files.is_empty() { return [sheet.split_lines("stdin", io.read_stdin())] }
+  if files.is_empty() { return [sheet_lines.split("stdin", io.read_stdin())] }
 
   refuse_repeats(files)
   var sheets = List<List<Line>>()
   for at, file in files {
-    invariant sheet.split_lines.calls.size == at
+    invariant sheet_lines.split.calls.size == at
 
     contents = io.read(file.path())
-    sheets.push(sheet.split_lines(file.text(), contents))
+    sheets.push(sheet_lines.split(file.text(), contents))
   }
 
   sheets

@@ -16,6 +16,7 @@ import ./measurement { Factors, LetValues, Measurement, Mistake }
 import ./name { Name }
 import ./problem { Place, Problem }
 import ./quantity { Quantity, Unit }
+import ./sheet_lines { Line }
 import ./takeoff {
   Action, Entry, Group, Item, ItemList, Repeated, Row, Takeoff, Threshold, Trade, rows_of,
 }
@@ -25,9 +26,6 @@ pub data Definition { place: Place, name: Name, figures: Factors }
 
 // Groups are totalled by recursion, so a sheet mustn't be able to use up the stack.
 const max_nesting = 100
-
-// A line that isn't blank, without its comment.
-pub type Line { place: Place, keyword: Text, rest: Text }
 
 // `open_groups` are those that haven't had their `end` yet, with the innermost last.
 type Parser { takeoff: Takeoff = Takeoff {}, open_groups: List<Group> = [] }
@@ -46,7 +44,7 @@ pub fn definitions(sheets: [List<Line>]) -> List<Definition> {
       invariant found == before + definitions_in(lines[..at])
 
       if line.keyword != "let" { continue }
-      definition = line.definition() catch Mistake(mistake) { fail mistake.at(line.place) }
+      definition = read_definition(line) catch Mistake(mistake) { fail mistake.at(line.place) }
       found.push(definition)
     }
   }
@@ -87,12 +85,12 @@ fn parse(lines: [Line], lets: LetValues) -> Takeoff {
 
   // Each row is there once, in order, inside exactly the `repeat` lines that enclose it.
   claim if succeeds {
-    outline_of(result.entries) == lines.flat_map(line => line.outline(lets))
+    outline_of(result.entries) == lines.flat_map(line => line_outline(line, lets))
   }
 
   // So its multipliers are those of the `repeat` lines above it that haven't yet ended.
   claim if succeeds {
-    rows_of(result.entries, 1) == read_down(lines.flat_map(line => line.outline(lets)), [])
+    rows_of(result.entries, 1) == read_down(lines.flat_map(line => line_outline(line, lets)), [])
   }
 
   // Each item and threshold is there once, and belongs to the nearest trade above it.
@@ -100,7 +98,7 @@ fn parse(lines: [Line], lets: LetValues) -> Takeoff {
 
   var parser = Parser {}
   for at, line in lines {
-    invariant parser.outline() == lines[..at].flat_map(done => done.outline(lets))
+    invariant parser.outline() == lines[..at].flat_map(done => line_outline(done, lets))
     invariant are_declared_by(parser.takeoff.trades, lines[..at], lets)
     invariant parser.open_groups.size == depth_after(lines[..at]) <= max_nesting
     invariant (parser.takeoff.trades.size > 0) == has_trade(lines[..at])
@@ -117,43 +115,46 @@ fn parse(lines: [Line], lets: LetValues) -> Takeoff {
 }
 
 fn Parser.read_line(edit self, line: Line, lets: LetValues) {
-  claim if succeeds { @outline() == (old self).outline() + line.outline(lets) }
+  claim if succeeds {
+    @outline() == (old self).outline() + line_outline(line, lets)
+  }
+
   claim if succeeds {
     every of_items: Bool {
       declarations_of(@takeoff.trades, of_items)
-        == declarations_of(old @takeoff.trades, of_items) + line.declarations(of_items, lets)
+        == declarations_of(old @takeoff.trades, of_items) + line_declarations(line, of_items, lets)
     }
   }
 
   claim if old @open_groups.size <= max_nesting {
-    succeeds == line.may_follow(old @open_groups.size, old @takeoff.trades.size > 0, lets)
+    succeeds == may_follow(line, old @open_groups.size, old @takeoff.trades.size > 0, lets)
   }
 
   match line.keyword {
-    "trade" => @takeoff.trades.push(Trade { name: line.name(line.rest) })
+    "trade" => @takeoff.trades.push(Trade { name: read_name(line, line.rest) })
     "item" => {
       edit trade = @takeoff.trades.last() else fail line.problem("an item needs a trade above it")
-      trade.items.push(line.item())
+      trade.items.push(read_item(line))
     }
     "threshold" => {
       edit trade =
         @takeoff.trades.last() else fail line.problem("a threshold needs a trade above it")
-      trade.thresholds.push(line.threshold(lets))
+      trade.thresholds.push(read_threshold(line, lets))
       prove declarations_of(@takeoff.trades, of_items: true)
         == declarations_of(old @takeoff.trades, of_items: true)
       prove declarations_of(@takeoff.trades, of_items: false)
         == declarations_of(old @takeoff.trades, of_items: false)
-          + line.declarations(of_items: false, lets)
+          + line_declarations(line, of_items: false, lets)
     }
     "let" => {}  // This was read beforehand, by `definitions`.
-    "add" => @add_entry(:row(line.row(:add, lets)))
-    "deduct" => @add_entry(:row(line.row(:deduct, lets)))
+    "add" => @add_entry(:row(read_row(line, :add, lets)))
+    "deduct" => @add_entry(:row(read_row(line, :deduct, lets)))
     "repeat" => {
       if @open_groups.size == max_nesting {
         fail line.problem("repeats can be nested at most {max_nesting} deep")
       }
 
-      @open_groups.push(line.group(lets))
+      @open_groups.push(read_group(line, lets))
     }
     "end" => {
       if not line.rest.is_empty() { fail line.problem("only a comment may follow 'end'") }
@@ -177,143 +178,107 @@ fn Parser.add_entry(edit self, take entry: Entry) {
   }
 }
 
-pub fn split_lines(sheet_name: Str, contents: [u8]) -> List<Line> {
-  // The file's lines are all there, once and in order, apart from those that say nothing.
-  claim if succeeds { are_lines_of(result, sheet_name, file_lines(contents)) }
-
-  // No comment can hide a row.
-  claim succeeds == every bytes in file_lines(contents) { is_one_line(bytes) }
-
-  var lines = List<Line>()
-  written = contents.split('\n').list().map(bytes => without_byte_order_mark(bytes))
-  prove written == file_lines(contents)
-  for at, bytes in written {
-    place = Place { sheet: sheet_name, line: at + 1 }
-    text = bytes.utf8() else fail Problem { place, message: "this line isn't UTF-8 text" }
-    if unicode.trim(text).chars.any(is_line_break) {
-      fail Problem { place, message: "lines have to end with LF or CR LF" }
-    }
-
-    words = unicode.words(text.cut_text("//").0)
-    [keyword, ..] = words else continue
-    lines.push(Line { place, keyword: keyword.lower_ascii(), rest: words[1..].join(" ") })
-  }
-
-  lines
-}
-
-// Any line may begin with one, since sheets that each have their own may have been joined.
-fn without_byte_order_mark(line: [u8]) -> [u8] { line.strip_prefix("\u{feff}") else line }
-
-// An editor or a terminal may begin a new line at one of these, and a comment would then hide the
-// rows after it.
-fn is_line_break(c: Char) -> Bool {
-  c is '\r' | '\u{b}' | '\u{c}' | '\u{85}' | '\u{2028}' | '\u{2029}'
-}
-
-fn Line.problem(self, message: Str) -> Problem { Problem { place: @place, message } }
-
-fn Line.name(self, written: Str) -> Name {
-  Name.read(written) else fail @problem("a name is missing after '{@keyword}'")
+fn read_name(line: Line, written: Str) -> Name {
+  Name.read(written) else fail line.problem("a name is missing after '{line.keyword}'")
 }
 
 // Splits at the last colon, since a name such as "Concrete 1:2:4" has its own.
-fn Line.name_and_value(self, example: Str) -> (Name, Str) {
-  (name, some(value)) =
-    @rest.cut_last(':') else fail @problem("a colon is missing, as in '{@keyword} {example}'")
+fn read_name_and_value(line: Line, example: Str) -> (Name, Str) {
+  (name, some(value)) = line.rest.cut_last(':')
+    else fail line.problem("a colon is missing, as in '{line.keyword} {example}'")
 
-  (@name(name), value.trim())
+  (read_name(line, name), value.trim())
 }
 
-fn Line.item(self) -> Item {
+fn read_item(line: Line) -> Item {
   claim if succeeds {
-    @rest.cut_last(':').1 is some(symbol)
+    line.rest.cut_last(':').1 is some(symbol)
       and Unit.from_symbol(symbol.trim()) == result.unit
-      and result.place == @place
-      and @has_name(result.name)
+      and result.place == line.place
+      and has_name(line, result.name)
   }
 
-  (name, symbol) = @name_and_value("Wall plaster: m2")
+  (name, symbol) = read_name_and_value(line, "Wall plaster: m2")
   unit = Unit.from_symbol(symbol) else fail Mistake.unknown_unit(symbol)
 
-  Item { place: @place, name, unit }
+  Item { place: line.place, name, unit }
 }
 
-fn Line.threshold(self, lets: LetValues) -> Threshold {
-  claim succeeds == (measurement.parse_threshold(@rest, lets) returns _)
+fn read_threshold(line: Line, lets: LetValues) -> Threshold {
+  claim succeeds == (measurement.parse_threshold(line.rest, lets) returns _)
   claim if succeeds {
-    measurement.is_written_size(result.size, @rest, lets) and result.place == @place
+    measurement.is_written_size(result.size, line.rest, lets) and result.place == line.place
   }
 
-  Threshold(@place, measurement.parse_threshold(@rest, lets))
+  Threshold(line.place, measurement.parse_threshold(line.rest, lets))
 }
 
 const not_in_a_name = ascii_set(":[]")
 
-fn Line.definition(self) -> Definition {
+fn read_definition(line: Line) -> Definition {
   claim if succeeds {
-    @rest.cut_last(':').1 is some(after_colon)
+    line.rest.cut_last(':').1 is some(after_colon)
       and measurement.parse_factors(after_colon.trim()) returns factors
       and result.figures == factors
-      and result.place == @place
-      and @has_name(result.name)
+      and result.place == line.place
+      and has_name(line, result.name)
   }
 
-  (name, written) = @name_and_value("Height: 2.7 m")
+  (name, written) = read_name_and_value(line, "Height: 2.7 m")
   if name.text.find_in(not_in_a_name) is not none {
-    fail @problem("the name in a let may have no colon or square bracket")
+    fail line.problem("the name in a let may have no colon or square bracket")
   }
 
-  Definition { place: @place, name, figures: measurement.parse_factors(written) }
+  Definition { place: line.place, name, figures: measurement.parse_factors(written) }
 }
 
-fn Line.row(self, action: Action, lets: LetValues) -> Row {
+fn read_row(line: Line, action: Action, lets: LetValues) -> Row {
   claim if succeeds {
-    @has_figures(Measurement { times: result.times, size: result.size }, lets)
-      and result.place == @place
+    has_figures(line, Measurement { times: result.times, size: result.size }, lets)
+      and result.place == line.place
       and result.action == action
-      and @has_name(Name { text: result.item_list.text, key: result.item_list.key })
+      and has_name(line, Name { text: result.item_list.text, key: result.item_list.key })
   }
 
   claim if succeeds and action is :deduct {
-    @rest.cut_last(':').1 is some(written)
+    line.rest.cut_last(':').1 is some(written)
       and measurement.parse_opening(written.trim(), lets) returns _
   }
 
-  (Name { text, key }, figures) = take @name_and_value("Wall plaster: 4.2 m x 2.7 m")
+  (Name { text, key }, figures) = take read_name_and_value(line, "Wall plaster: 4.2 m x 2.7 m")
   Measurement { times, size } = match action {
     :add => measurement.parse(figures, lets)
     :deduct => measurement.parse_opening(figures, lets)
   }
 
-  Row(@place, action, ItemList { text, key }, times, size)
+  Row(line.place, action, ItemList { text, key }, times, size)
 }
 
 // A group's name is only there for the reader. It may have no colon, since a count that was taken
 // for part of it would never be missed.
-fn Line.group(self, lets: LetValues) -> Group {
+fn read_group(line: Line, lets: LetValues) -> Group {
   // Nothing that's written after a colon is passed over: all of it goes into the count.
   claim if succeeds {
-    @rest.cut(':').1 is some(written)
+    line.rest.cut(':').1 is some(written)
       and measurement.parse(written.trim(), lets) returns count
       and count.times == result.times
   }
 
   claim if succeeds {
-    @has_figures(Measurement { times: result.times, size: Quantity.one() }, lets)
-      and result.place == @place
+    has_figures(line, Measurement { times: result.times, size: Quantity.one() }, lets)
+      and result.place == line.place
   }
 
-  if @rest.cut(':').1 is some(after_colon) and after_colon.has(':') {
-    fail @problem("a repeat has just one colon, as in 'repeat Floors and rooms: 3 x 6'")
+  if line.rest.cut(':').1 is some(after_colon) and after_colon.has(':') {
+    fail line.problem("a repeat has just one colon, as in 'repeat Floors and rooms: 3 x 6'")
   }
 
-  (_, figures) = @name_and_value("Floors: 3")
+  (_, figures) = read_name_and_value(line, "Floors: 3")
   Measurement { times, size } = measurement.parse(figures, lets)
   if size.kind is not :count {
-    fail @problem("a repeat takes a count, not {size.kind.noun}")
+    fail line.problem("a repeat takes a count, not {size.kind.noun}")
   }
 
   proof size.ticks.equals_by_value(Quantity.one().ticks)
-  Group { place: @place, times }
+  Group { place: line.place, times }
 }
