@@ -1,12 +1,39 @@
-// Works out what the `let` lines give. They may use one another in any order, but not in a circle.
+// Gathers the `let` lines, and evaluates them. They may use one another in any order, but not in a
+// circle.
 part definitions_rules
 
-import ./measurement { Factor, LetValues, meaning_of }
+import ./measurement { Factor, LetValues, Mistake, meaning_of }
 import ./problem { Problem }
-import ./sheet { Definition }
+import ./sheet_lines { Line }
+import ./statement { Definition }
 
 // The most names that may be built one on another, counting both ends.
 const max_chain = 100
+
+// The `let` lines of all the sheets, wherever they stand.
+pub fn gather(sheets: [List<Line>]) -> List<Definition> {
+  // Each is there once, in order. One that can't be read is never skipped.
+  claim succeeds == every lines in sheets { has_readable_lets(lines) }
+  claim if succeeds { result == sheets.flat_map(lines => definitions_in(lines)) }
+
+  var found = List<Definition>()
+  for lines in sheets {
+    spec before = found
+    for at, line in lines {
+      invariant has_readable_lets(lines[..at])
+      invariant found == before + definitions_in(lines[..at])
+
+      if line.keyword != "let" { continue }
+      definition = statement.read_definition(line) catch Mistake(mistake) {
+        fail mistake.at(line.place)
+      }
+
+      found.push(definition)
+    }
+  }
+
+  found
+}
 
 pub fn evaluate(definitions: [Definition]) -> LetValues {
   // Each name is given once, and stands for what its figures come to, even if nothing uses it.

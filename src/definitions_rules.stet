@@ -1,6 +1,24 @@
 // What names mean, for the claims in definitions.stet. None of this is built.
 part of definitions
 
+spec fn definitions_on(line: Line) -> [Definition] {
+  if line.keyword == "let" and statement.read_definition(line) returns definition {
+    [definition]
+  } else {
+    []
+  }
+}
+
+spec fn has_readable_lets(lines: [Line]) -> Bool {
+  every line in lines {
+    line.keyword != "let" or statement.read_definition(line) returns _
+  }
+}
+
+spec fn definitions_in(lines: [Line]) -> [Definition] {
+  lines.flat_map(line => definitions_on(line))
+}
+
 // The name stands for just what its own figures come to.
 spec fn is_kept(definition: Definition, lets: LetValues) -> Bool {
   lets.get(definition.name.key) is some(value)

@@ -8,7 +8,7 @@ import ./takeoff { Row, Takeoff }
 // Reads one sheet, as the command would if it were given no others.
 pub fn read_sheet(name: Str, contents: [u8]) -> Takeoff {
   sheets = [sheet_lines.split(name, contents)]
-  sheet.parse_all(sheets, definitions.evaluate(sheet.definitions(sheets)))
+  sheet.parse_all(sheets, definitions.evaluate(definitions.gather(sheets)))
 }
 
 // Says what stopped a sheet from being read, if anything did.

@@ -104,7 +104,7 @@ fn run(options: Options) -> Text {
   claim if succeeds {
     any read_sheets(files) returned sheets {
       identical(files, options.files[..])
-        and sheet.definitions(sheets) returns given
+        and definitions.gather(sheets) returns given
         and definitions.evaluate(given) returns lets
         and sheet.parse_all(sheets, lets) returns takeoff
         and Catalog.of(takeoff.trades) returns catalog
@@ -114,7 +114,7 @@ fn run(options: Options) -> Text {
   }
 
   sheets = read_sheets(options.files)
-  lets = definitions.evaluate(sheet.definitions(sheets))
+  lets = definitions.evaluate(definitions.gather(sheets))
   takeoff = sheet.parse_all(sheets, lets)
   catalog = Catalog.of(takeoff.trades)
   totalled = bill.total(takeoff.entries, catalog)

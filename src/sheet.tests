@@ -1,4 +1,5 @@
 import ./helpers { only_row, read_sheet, refusal }
+import ./quantity { Quantity }
 
 test "a sheet has trades with their items, and rows" {
   takeoff = read_sheet(

@@ -6,9 +6,15 @@ part of sheet
 spec type Mark = row(Row) | open(Place, Nat) | close
 
 spec fn line_outline(line: Line, lets: LetValues) -> [Mark] {
-  if line.keyword == "add" and read_row(line, :add, lets) returns row { return [:row(row)] }
-  if line.keyword == "deduct" and read_row(line, :deduct, lets) returns row { return [:row(row)] }
-  if line.keyword == "repeat" and read_group(line, lets) returns group {
+  if line.keyword == "add" and statement.read_row(line, :add, lets) returns row {
+    return [:row(row)]
+  }
+
+  if line.keyword == "deduct" and statement.read_row(line, :deduct, lets) returns row {
+    return [:row(row)]
+  }
+
+  if line.keyword == "repeat" and statement.read_group(line, lets) returns group {
     return [:open(line.place, group.times)]
   }
 
@@ -74,9 +80,17 @@ proof fn entries_read_down(entries: [Entry], open: [Int], rest: [Mark]) {
 spec type Declaration = trade(Name) | item(Item) | threshold(Threshold)
 
 spec fn line_declarations(line: Line, of_items: Bool, lets: LetValues) -> [Declaration] {
-  if line.keyword == "trade" and read_name(line, line.rest) returns name { return [:trade(name)] }
-  if of_items and line.keyword == "item" and read_item(line) returns item { return [:item(item)] }
-  if not of_items and line.keyword == "threshold" and read_threshold(line, lets) returns threshold {
+  if line.keyword == "trade" and statement.read_trade_name(line) returns name {
+    return [:trade(name)]
+  }
+
+  if of_items and line.keyword == "item" and statement.read_item(line) returns item {
+    return [:item(item)]
+  }
+
+  if not of_items
+      and line.keyword == "threshold"
+      and statement.read_threshold(line, lets) returns threshold {
     return [:threshold(threshold)]
   }
 
@@ -103,29 +117,17 @@ spec fn are_declared_by(trades: [Trade], lines: [Line], lets: LetValues) -> Bool
       == lines.flat_map(line => line_declarations(line, of_items: false, lets))
 }
 
-spec fn definitions_on(line: Line) -> [Definition] {
-  if line.keyword == "let" and read_definition(line) returns definition { [definition] } else { [] }
-}
-
-spec fn has_readable_lets(lines: [Line]) -> Bool {
-  every line in lines { line.keyword != "let" or read_definition(line) returns _ }
-}
-
-spec fn definitions_in(lines: [Line]) -> [Definition] {
-  lines.flat_map(line => definitions_on(line))
-}
-
 // The line begins with a keyword, and the rest of it can be read as that keyword's. A `let` has
-// been through `definitions`, which stops the bill if it can't be read.
+// been through `definitions.gather`, which stops the bill if it can't be read.
 spec fn is_understood(line: Line, lets: LetValues) -> Bool {
   match line.keyword {
-    "trade" => read_name(line, line.rest) returns _
-    "item" => read_item(line) returns _
-    "threshold" => read_threshold(line, lets) returns _
+    "trade" => statement.read_trade_name(line) returns _
+    "item" => statement.read_item(line) returns _
+    "threshold" => statement.read_threshold(line, lets) returns _
     "let" => true
-    "add" => read_row(line, :add, lets) returns _
-    "deduct" => read_row(line, :deduct, lets) returns _
-    "repeat" => read_group(line, lets) returns _
+    "add" => statement.read_row(line, :add, lets) returns _
+    "deduct" => statement.read_row(line, :deduct, lets) returns _
+    "repeat" => statement.read_group(line, lets) returns _
     "end" => line.rest.is_empty()
     else => false
   }
@@ -156,16 +158,4 @@ spec fn is_in_place(lines: [Line], at: Int, lets: LetValues) -> Bool {
 
 spec fn is_well_formed(lines: [Line], lets: LetValues) -> Bool {
   every at in 0..lines.size { is_in_place(lines, at, lets) } and depth_after(lines) == 0
-}
-
-// The name is what stands before the line's last colon.
-spec fn has_name(line: Line, name: Name) -> Bool {
-  name.text == line.rest.cut_last(':').0.trim() and name.key == unicode.name_key(name.text)
-}
-
-// The figures are what stands after it.
-spec fn has_figures(line: Line, figures: Measurement, lets: LetValues) -> Bool {
-  line.rest.cut_last(':').1 is some(written)
-    and measurement.parse(written.trim(), lets) returns parsed
-    and parsed == figures
 }
