@@ -93,10 +93,12 @@ fn Parser.read_line(edit self, line: Line, lets: LetValues) {
   }
 
   claim if succeeds {
-    every of_items: Bool {
-      declarations_of(@takeoff.trades, of_items)
-        == declarations_of(old @takeoff.trades, of_items) + line_declarations(line, of_items, lets)
-    }
+    items_by_trade(@takeoff.trades) == items_by_trade(old @takeoff.trades) + item_or_trade_on(line)
+  }
+
+  claim if succeeds {
+    thresholds_by_trade(@takeoff.trades)
+      == thresholds_by_trade(old @takeoff.trades) + threshold_or_trade_on(line, lets)
   }
 
   claim if old @open_groups.size <= max_nesting {
@@ -113,11 +115,6 @@ fn Parser.read_line(edit self, line: Line, lets: LetValues) {
       edit trade =
         @takeoff.trades.last() else fail line.problem("a threshold needs a trade above it")
       trade.thresholds.push(statement.read_threshold(line, lets))
-      prove declarations_of(@takeoff.trades, of_items: true)
-        == declarations_of(old @takeoff.trades, of_items: true)
-      prove declarations_of(@takeoff.trades, of_items: false)
-        == declarations_of(old @takeoff.trades, of_items: false)
-          + line_declarations(line, of_items: false, lets)
     }
     "let" => {}  // This was read beforehand, by `definitions.gather`.
     "add" => @add_entry(:row(statement.read_row(line, :add, lets)))

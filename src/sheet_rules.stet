@@ -76,45 +76,47 @@ proof fn entries_read_down(entries: [Entry], open: [Int], rest: [Mark]) {
   }
 }
 
-// The trades in order, each followed by its items, or else by its thresholds.
+// A trade keeps its items apart from its thresholds, and forgets how their lines were mixed. So the
+// lines are compared with two lists. One has each trade followed by its items, and the other has
+// each trade followed by its thresholds.
 spec type Declaration = trade(Name) | item(Item) | threshold(Threshold)
 
-spec fn line_declarations(line: Line, of_items: Bool, lets: LetValues) -> [Declaration] {
+spec fn items_by_trade(trades: [Trade]) -> [Declaration] {
+  trades.flat_map(trade => {
+    [Declaration.trade(trade.name)] + trade.items.map(item => Declaration.item(item))
+  })
+}
+
+spec fn thresholds_by_trade(trades: [Trade]) -> [Declaration] {
+  trades.flat_map(trade => {
+    [Declaration.trade(trade.name)] + trade.thresholds.map(given => Declaration.threshold(given))
+  })
+}
+
+spec fn trade_on(line: Line) -> [Declaration] {
   if line.keyword == "trade" and statement.read_trade_name(line) returns name {
     return [:trade(name)]
-  }
-
-  if of_items and line.keyword == "item" and statement.read_item(line) returns item {
-    return [:item(item)]
-  }
-
-  if not of_items
-      and line.keyword == "threshold"
-      and statement.read_threshold(line, lets) returns threshold {
-    return [:threshold(threshold)]
   }
 
   []
 }
 
-spec fn trade_declarations(trade: Trade, of_items: Bool) -> [Declaration] {
-  [Declaration.trade(trade.name)]
-    + if of_items {
-      trade.items.map(item => Declaration.item(item))
-    } else {
-      trade.thresholds.map(threshold => Declaration.threshold(threshold))
-    }
+spec fn item_or_trade_on(line: Line) -> [Declaration] {
+  if line.keyword == "item" and statement.read_item(line) returns item { return [:item(item)] }
+  trade_on(line)
 }
 
-spec fn declarations_of(trades: [Trade], of_items: Bool) -> [Declaration] {
-  trades.flat_map(trade => trade_declarations(trade, of_items))
+spec fn threshold_or_trade_on(line: Line, lets: LetValues) -> [Declaration] {
+  if line.keyword == "threshold" and statement.read_threshold(line, lets) returns threshold {
+    return [:threshold(threshold)]
+  }
+
+  trade_on(line)
 }
 
 spec fn are_declared_by(trades: [Trade], lines: [Line], lets: LetValues) -> Bool {
-  declarations_of(trades, of_items: true)
-      == lines.flat_map(line => line_declarations(line, of_items: true, lets))
-    and declarations_of(trades, of_items: false)
-      == lines.flat_map(line => line_declarations(line, of_items: false, lets))
+  items_by_trade(trades) == lines.flat_map(line => item_or_trade_on(line))
+    and thresholds_by_trade(trades) == lines.flat_map(line => threshold_or_trade_on(line, lets))
 }
 
 // The line begins with a keyword, and the rest of it can be read as that keyword's. A `let` has
