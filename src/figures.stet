@@ -10,8 +10,8 @@ pub type Factor = figure(Quantity) | name(Name) | brackets(List<Term>)
 pub data Term { is_taken_away: Bool, factors: Factors }
 
 // A figure's `text`, split after its first number and after the word that follows. Any part may be
-// empty, and none has been checked. `unit` is none if the symbol is unknown.
-data WrittenFigure { text: Str, number: Str, symbol: Str, unit: Unit?, rest: Str }
+// empty, and none has been checked.
+data WrittenFigure { text: Str, number: Str, symbol: Str, rest: Str }
 
 const max_bracket_depth = 100
 
@@ -91,6 +91,9 @@ fn is_at_minus(input: Scanner) -> Bool {
 
 fn skip_spaces(edit input: Scanner) { _ = input.eat_chars_while(c => c.is_space()) }
 
+// Plain spaces are the usual ones, and are quicker to drop first.
+fn trimmed(text: Str) -> Str { unicode.trim(text.trim()) }
+
 // What's wrong when a factor is followed by something that can't come next.
 fn unexpected(input: Scanner) -> Mistake {
   match input.peek() {
@@ -104,45 +107,38 @@ fn unexpected(input: Scanner) -> Mistake {
 // A drawing gives twelve and a half feet as 12' - 6", so "12 ft - 6 in" could be one figure or two,
 // and is refused.
 fn read_figure(edit input: Scanner) -> Quantity {
-  figure = scan_figure(edit input)
+  figure = WrittenFigure.of(scan_figure(edit input))
   whole = figure.whole_quantity()
-  if figure.is_whole_feet()
-      and figure_after_dash(input) is some(next)
-      and next.is_under_twelve_inches() {
-    fail Mistake.dashed_inches(figure.number, next.number)
+  if input.rest.strip_prefix("-") is some(after_dash) and figure.is_whole_feet() {
+    var ahead = scan.new(after_dash.trim_start())
+    next = WrittenFigure.of(scan_figure(edit ahead))
+    if next.is_under_twelve_inches() { fail Mistake.dashed_inches(figure.number, next.number) }
   }
 
   whole
 }
 
-fn figure_after_dash(input: Scanner) -> WrittenFigure? {
-  var ahead = scan.new(try input.rest.strip_prefix("-"))
-  scan_figure(edit ahead)
-}
-
-fn scan_figure(edit input: Scanner) -> WrittenFigure {
+fn scan_figure(edit input: Scanner) -> Str {
   // A leading sign is kept with its number, which is then refused for having one.
   start = input.offset()
   _ = input.eat("+") or input.eat("-")
   _ = input.eat_chars_while(c => not ends_a_figure(c))
-  WrittenFigure.of(unicode.trim(input.text_since(start)))
+  trimmed(input.text_since(start))
 }
 
-// A number with no symbol is a count.
 fn WrittenFigure.of(text: Str) -> WrittenFigure {
   number = text[..text.skip(0, number_chars)]
-  var input = scan.new(unicode.trim(text[number.size..]))
+  var input = scan.new(trimmed(text[number.size..]))
   symbol = input.eat_chars_while(c => not c.is_space())
-  unit: Unit? = if symbol.is_empty() { Unit.nr } else { Unit.from_symbol(symbol) }
-  WrittenFigure { text, number, symbol, unit, rest: unicode.trim(input.rest) }
+  WrittenFigure { text, number, symbol, rest: trimmed(input.rest) }
 }
 
 fn WrittenFigure.is_whole_feet(self) -> Bool {
-  @unit is some(:ft) and @rest.is_empty() and not @number.has('.')
+  @symbol == "ft" and @rest.is_empty() and not @number.has('.')
 }
 
 fn WrittenFigure.is_under_twelve_inches(self) -> Bool {
-  @unit is some(:inch)
+  @symbol == "in"
     and @rest.is_empty()
     and Quantity.read(@number, :inch) is some(length)
     and length.ticks.compare(Unit.ft.ticks()) < 0
@@ -171,19 +167,24 @@ fn WrittenFigure.whole_quantity(self) -> Quantity {
 
   beside = WrittenFigure.of(@rest)
   second = beside.first_quantity()
-  if @unit is not some(:ft) or beside.unit is not some(:inch) or not beside.rest.is_empty() {
+  if @symbol != "ft" or beside.symbol != "in" or not beside.rest.is_empty() {
     fail Mistake.missing_times_sign(@text)
   }
 
   Quantity { kind: :length, ticks: first.ticks.add(second.ticks) }
 }
 
-// What the first number comes to in its unit, whatever follows them.
+// What the first number comes to in its unit, whatever follows them. With no unit, it's a count.
 fn WrittenFigure.first_quantity(self) -> Quantity {
   if @text.is_empty() { fail Mistake.missing_number }
   if @number.is_empty() { fail Mistake.bad_number(@text) }
 
-  unit = @unit else fail Mistake.unknown_unit(@symbol)
+  unit: Unit = if @symbol.is_empty() {
+    :nr
+  } else {
+    Unit.from_symbol(@symbol) else fail Mistake.unknown_unit(@symbol)
+  }
+
   Quantity.read(@number, unit) else {
     is_fraction = Quantity.read(@number, :m) is not none
     fail if is_fraction { Mistake.fractional_count(@number) } else { Mistake.bad_number(@text) }
