@@ -1,7 +1,16 @@
 # takeoff
 
-Totals construction takeoff sheets into a bill of quantities: the length, area, volume or count of
-each item, grouped by trade.
+`takeoff` is a command that totals construction measurements into a bill of quantities.
+
+An estimator measures a building's drawings onto *takeoff sheets*. Here a sheet is a text file, in
+which each row names an item of work, such as wall plaster, and gives its dimensions. Rows can be
+repeated in groups, such as six rooms on each of three floors, and can deduct openings such as
+doors. The *bill of quantities* is the total length, area, volume or count of each item, grouped by
+trade.
+
+## Making a bill
+
+To build the program and bill the example sheet, run these commands in this folder:
 
     stet build                    # writes the program to tmp/main
     tmp/main examples/hotel.txt
@@ -169,98 +178,71 @@ line. Each term is figures joined by `x`, which is worked first.
 
 ## What's proved, and what's tested
 
-The rules listed here are proved for every input, but say nothing of a run that panics or runs out
-of memory. Three jobs that they share are only tested:
+The rules below are proved for every input, but say nothing of a run that panics or runs out of
+memory. Those about figures and items begin from what was found in a line's text, and finding that
+is only tested. The first three are the rules in SPEC.md.
 
-- **Making sense of a line's text.** That's what a line has to look like, which spellings of a name
-  are the same, and how figures are split into numbers, units, names, brackets and terms. That
-  includes refusing a minus between feet and inches. The rules about figures and items begin from
-  what was found.
-- **Giving a bill whenever nothing is wrong.** Where a rule says just what stops the bill, it's about
-  that one step, and not the whole command.
-- **Messages and warnings.** That includes which item a message names, and which line it points to,
-  unless a rule below says so.
+1. **Every multiplier applies exactly once.** An item's exact total is its own additions less its
+   own deductions, each multiplied by its own counts and by just the `repeat` lines that enclose it.
+2. **An opening is judged before it's multiplied.** It's deducted exactly when a single one is
+   larger than its trade's threshold. Smaller ones take nothing off, however many there are.
+3. **Different kinds of measure are never added.** A row of another kind than its item stops the
+   bill. If several rows can't be billed, the error points to one of them.
 
-**Reading a sheet** (src/sheet.stet)
+These are proved too:
 
-- Each line that has a word before its comment is read once, in order, with its own line number. One
-  byte-order mark at its start is dropped first. An unusual line break can't hide a row in a comment.
-- Every `let` line of every sheet is read, once, and one that can't be read stops the bill.
-- The other lines are accepted exactly when each can be understood and is in its place: items and
-  thresholds below a trade, and each `repeat` with its `end`, at most 100 deep.
-- A row is multiplied by the counts of just those `repeat` lines that enclose it. An item or a
-  threshold belongs to the nearest trade above it.
+- **No line is lost.** If there's a bill, each line of each named file was read once, and no file
+  had two of the names when the run began. A line that can't be understood, or is out of place,
+  stops the bill, and an unusual line break can't hide a row in a comment.
+- **Declarations are kept.** An item or a threshold belongs to the nearest trade above it, and two
+  declarations that contradict each other stop the bill.
+- **Arithmetic is exact.** The units have their legal sizes, and conversions, products and sums lose
+  nothing. A sum is all lengths or all counts, and never ends below zero. A total is rounded to the
+  nearest amount that can be printed, and its digits spell that amount.
+- **A count never enlarges an opening or a threshold.** An opening is no larger than it would be
+  with every count, and every term that's taken away, struck out. A threshold is just the size that
+  its dimensions give, or a lone zero. A counted deduction is taken off in full, or there's no bill.
+- **A name stands for its figures.** It gives the same multiplier and size as they would, written
+  out in round brackets. If there's a bill, no name was given twice.
+- **A row goes to just the items that it lists,** or else stops the bill. Each gets what a row of
+  its own would give it, in any order that's accepted. Declaring more items can stop the bill, but
+  can't move a row to other items.
+- **The workings explain the totals.** Each row has one for each of its items, and before they're
+  rounded, an item's workings add up to its total.
+- **The bill is whole.** Each item that has rows is laid out once, under its own trade, with its own
+  total in its own unit. After a mistake, none of the bill is printed and the exit code isn't 0.
+  With code 0, all of it was printed.
 
-**Figures** (src/figures.stet, src/measurement.stet, src/quantity.stet)
+Everything else is only tested, including:
 
-- A count goes into a row's multiplier and not its size, unless it's within a sum of lengths. The
-  dimensions multiply exactly, to the right kind of measure. Two figures that stand side by side are
-  only added if both are lengths.
-- A sum is exact. It's accepted exactly when its terms can be worked out, are all lengths or all
-  counts, and don't end below zero. Brackets with no sum in them change nothing.
-- A deduction refuses a count within a sum of lengths, even through a name, unless it's in a term
-  that's taken away. It accepts all other figures that can be worked out.
-- An opening is never larger than it would be if you struck out every count, and every term that's
-  taken away.
-- A threshold is exactly the size that its dimensions give. It's refused if it has a count, even
-  within a name or a sum, unless all that it holds is a lone zero. All other thresholds that can be
-  worked out are accepted.
-- The units have their legal sizes, and a number that's accepted is converted with nothing lost.
-- A total is rounded to the nearest amount that can be printed, and its digits spell that amount.
-  How many places each kind of measure gets is only tested.
+- what a line has to look like, which spellings of a name are the same, and how figures are split
+  up, including the refusal of a minus between feet and inches
+- that there's a bill whenever nothing is wrong, as with names in any order or a list with just one
+  reading
+- that circles of names, and chains of over 100, are refused
+- the bill's order, spelling and decimal places, passing the totals and workings to its layout, and
+  turning that into text
+- messages and warnings, which exit code a failure gets, and how long a run takes.
 
-**Names** (src/definitions.stet)
+The tests compare the whole command with a model that writes out every copy of every row
+(src/model.tests), and compare names and sums with a second model (src/sums_model.tests). To check
+everything, run:
 
-- If there's a bill, no name was given twice, and each stands for just what its figures come to,
-  even if nothing uses it.
-- A name gives the same multiplier and size as its figures would, written out in round brackets. The
-  rules above accept or refuse both alike.
-- It's only tested that good names are accepted in any order, and that circles and chains of over
-  100 are refused.
+    stet prove --thorough
+    stet test --thorough --scripts
 
-**Declarations** (src/catalog.stet)
+## The code
 
-- They stop the bill exactly when two of them contradict each other, and the error is at one of
-  those. Otherwise they're all kept, and nothing else is.
-- That the first declaration sets the order and the spelling is only tested.
+src/main.stet reads the files and prints the bill. In between, it calls these modules in order.
 
-**A row's items** (src/item_list.stet, src/bill.stet)
+| Module | What it does |
+|-|-|
+| sheet_lines | Splits each sheet's bytes into lines. |
+| definitions | Gathers the `let` lines, and evaluates them. |
+| sheet | Puts the other lines under their trades and in their groups, to make a `Takeoff`. |
+| catalog | Files the declarations, and refuses those that contradict each other. |
+| bill | Totals the rows. It asks item_list which items each one is for. |
+| report | Lays out the bill. |
 
-- A row that lists declared items goes to just those items, or else stops the bill. So one that can
-  be read in two ways always stops it, even if one of them is an item's whole name.
-- Declaring more items never moves a row to other ones. At most, it stops the bill.
-- A row that's accepted is for at least one item, and for none twice. A name with no `&` is never
-  taken for a list.
-- A row gives each of its items just what a row of its own would, and gives nothing to any other.
-- If a row's items are accepted in two orders, each item gets the same amount from both.
-- An item's whole name is only refused as a list if it can be read as one. That a list with just one
-  reading, and no item twice, is always accepted is only tested. So is how long a list takes.
-
-**Totals** (src/bill.stet)
-
-- An item's exact total is its own additions less its own deductions, with each multiplier around a
-  row applied exactly once.
-- An opening is deducted exactly when a single one is larger than the threshold that was given for
-  its item's trade. Smaller ones take nothing off, however many there are.
-- A counted deduction is taken off in full, or else there's no bill.
-- Totalling stops exactly when a row's list is refused, or one of its items is undeclared, is a
-  different kind of measure, or has no threshold for a deduction. The error is at such a row.
-- Each row has one working for each of its items, which has its whole multiplier and says whether it
-  was added, deducted or too small. Before they're rounded, an item's workings add up to its total.
-
-**The bill** (src/report.stet, src/main.stet)
-
-- The bill is worked out from all the rows and declarations of each file that's named.
-- There's no bill if two names lead to the same file when the run begins. Different files are never
-  taken for one.
-- Each item that has rows is laid out once, under its own trade, with its own total in its own unit.
-  Any workings come below it, in the same unit. Passing the totals and workings to this layout, and
-  turning it into text, are only tested.
-- After a mistake, none of the bill is printed and the exit code isn't 0. With code 0, all of it was
-  printed. Which other code a run gets is only tested.
-
-The whole command is also compared with a model that writes out every copy of every row
-(src/model.tests). Its generated sheets come in several files, with counts, imperial items, several
-items to a trade or a row, names, sums and bad lines, and are billed with and without `--workings`.
-A second model works out generated figures, with their names and with those written out
-(src/sums_model.tests).
+Each kind of line is read by src/statement.stet, and its figures by src/measurement.stet. A file
+whose name ends in `_rules` has a module's spec functions and proofs.
