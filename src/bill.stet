@@ -146,6 +146,7 @@ fn work_out_row(row: Row, repeats: Nat, catalog: Catalog, edit workings: List<Wo
 
 fn work_out_item(row: Row, take item: Text, repeats: Nat, catalog: Catalog) -> Working {
   from row
+
   proved require catalog.items.has(item)
   claim succeeds == is_billable(row, item, catalog)
   claim if fails Problem(problem) { problem.place == row.place }

@@ -105,7 +105,7 @@ fn unexpected(input: Scanner) -> Mistake {
 }
 
 // A drawing gives twelve and a half feet as 12' - 6", so "12 ft - 6 in" could be one figure or two,
-// and is refused.
+// and is refused. That has to look ahead, since outside brackets nothing after a minus is read.
 fn read_figure(edit input: Scanner) -> Quantity {
   figure = WrittenFigure.of(scan_figure(edit input))
   whole = figure.whole_quantity()

@@ -82,8 +82,9 @@ fn read_list(row: Row, catalog: Catalog) -> List<Text> {
   proof is_read_back(list, starts, list.size, false, catalog)
   if keys != other_keys {
     fail row.problem(
-      "'{row.item_list.text}' can be read as more than one list of items: as {quoted(keys, catalog)},"
-        + " or as {quoted(other_keys, catalog)}; rename an item, or give each its own row"
+      "'{row.item_list.text}' can be read as more than one list of items:"
+        + " as {quoted(keys, catalog)}, or as {quoted(other_keys, catalog)};"
+        + " rename an item, or give each its own row"
     )
   }
 
