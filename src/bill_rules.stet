@@ -124,6 +124,14 @@ pub proof fn each_item_gets_its_own_row(row: Row, items: [Text], own: Row, catal
   }
 }
 
+// All that matters is how often an item is listed, and not where it stands in the list.
+proof fn amount_by_count(row: Row, items: [Text], item: Text, catalog: Catalog) {
+  claim items.sum(listed => share_for(item, row, listed, catalog))
+    == items.count(listed => listed == item) * share_for(item, row, item, catalog)
+
+  if items.size > 0 { amount_by_count(row, items[..items.size - 1], item, catalog) }
+}
+
 // Two rows with the same figures and the same items, in any order, give each item the same amount.
 pub proof fn order_of_items_changes_nothing(row: Row, other: Row, key: Text, catalog: Catalog) {
   require have_same_figures(row, other)
@@ -132,19 +140,6 @@ pub proof fn order_of_items_changes_nothing(row: Row, other: Row, key: Text, cat
     and is_permutation(items, others)
 
   claim amount_for(key, :row(row), catalog) == amount_for(key, :row(other), catalog)
-
-  if items_of(row, catalog) returns items and items_of(other, catalog) returns others {
-    amount_by_count(row, items, key, catalog)
-    amount_by_count(other, others, key, catalog)
-  }
-}
-
-// All that matters is how often an item is listed, and not where it stands in the list.
-proof fn amount_by_count(row: Row, items: [Text], item: Text, catalog: Catalog) {
-  claim items.sum(listed => share_for(item, row, listed, catalog))
-    == items.count(listed => listed == item) * share_for(item, row, item, catalog)
-
-  if items.size > 0 { amount_by_count(row, items[..items.size - 1], item, catalog) }
 }
 
 spec fn worked_for(item: Text, workings: [Working]) -> Int {

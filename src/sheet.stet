@@ -72,6 +72,8 @@ fn parse(lines: [Line], lets: LetValues) -> Takeoff {
   var parser = Parser {}
   for at, line in lines {
     invariant parser.outline() == lines[..at].flat_map(done => line_outline(done, lets))
+
+    // The trades hold just what the lines so far declare.
     invariant are_declared_by(parser.takeoff.trades, lines[..at], lets)
     invariant parser.open_groups.size == depth_after(lines[..at]) <= max_nesting
     invariant (parser.takeoff.trades.size > 0) == has_trade(lines[..at])
