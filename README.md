@@ -187,13 +187,13 @@ is only tested. The first three are the rules in SPEC.md.
 2. **An opening is judged before it's multiplied.** It's deducted exactly when a single one is
    larger than its trade's threshold. Smaller ones take nothing off, however many there are.
 3. **Different kinds of measure are never added.** A row of another kind than its item stops the
-   bill. If several rows can't be billed, the error points to one of them.
+   bill. An error in totalling always points to a row that can't be billed.
 
 These are proved too:
 
-- **No line is lost.** If there's a bill, each line of each named file was read once, and no file
-  had two of the names when the run began. A line that can't be understood, or is out of place,
-  stops the bill, and an unusual line break can't hide a row in a comment.
+- **No line is lost.** If there's a bill, each line of each named file was read once, and no two
+  names led to the same file when the run began. A line that can't be understood, or is out of
+  place, stops the bill, and an unusual line break can't hide a row in a comment.
 - **Declarations are kept.** An item or a threshold belongs to the nearest trade above it, and two
   declarations that contradict each other stop the bill.
 - **Arithmetic is exact.** The units have their legal sizes, and conversions, products and sums lose

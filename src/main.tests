@@ -88,6 +88,7 @@ test "a missing sheet or a wrong option exits with 2" with scenarios {
   with_tool(() => {
     expect_refusal("x", "takeoff: \"x\": no such file or folder", exit_code: 2)
     expect run_command("--price").exit_code == 2
+    expect run_command("-", input: garage).exit_code == 2
     expect run_command("--help").stdout.contains("usage")
   })
 }
